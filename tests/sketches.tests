@@ -1,5 +1,7 @@
 // Makes drawings for the tests.
 
+import random
+import ./model
 import /src/geometry { Point, Segment }
 
 pub fn segment(label: Str, from: (Int, Int), to: (Int, Int)) -> Segment {
@@ -16,4 +18,41 @@ pub fn segments_of(strokes: [Stroke]) -> List<Segment> {
   List
     .filled_by(strokes.size, at => segment("{at}", strokes[at].from, strokes[at].to))
     .filter(each => each.from != each.to)
+}
+
+// A closed ring, whose lines are labeled with the name and their positions.
+pub fn polygon(name: Str, corners: [(Int, Int)]) -> List<Segment> {
+  List.filled_by(corners.size, at => {
+    segment("{name}{at}", corners[at], corners[(at + 1) % corners.size])
+  })
+}
+
+// Runs counterclockwise, so its lines are the south (0), east (1), north (2) and west (3) walls.
+pub fn box(name: Str, west: Int, south: Int, east: Int, north: Int) -> List<Segment> {
+  polygon(name, [(west, south), (east, south), (east, north), (west, north)])
+}
+
+// A drawing with no clashes. Strokes alone seldom make islands, so this has nested boxes too, with
+// triangles and strokes that often start at their corners.
+pub fn floor_plan(seed: u64) -> List<Segment> {
+  var rng = random.new(seed), segments = List<Segment>()
+  for room in 0..1 + rng.below(3) {
+    (x, y, size) = (rng.below(12) - 6, rng.below(12) - 6, 1 + rng.below(3))
+    for depth in 0..1 + rng.below(3) {
+      reach = size + 2 * depth
+      segments += box("box {room}.{depth}.", x - reach, y - reach, x + reach, y + reach)
+    }
+  }
+
+  for shape in 0..rng.below(30) {
+    corners = List.filled_by(2 + rng.below(2), _ => {
+      corner = segments[rng.below(segments.size)].from
+      if rng.below(2) == 0 { return (corner.x, corner.y) }
+      (corner.x + rng.below(5) - 2, corner.y + rng.below(5) - 2)
+    })
+
+    segments += polygon("shape {shape}.", corners)
+  }
+
+  model.without_clashes(segments.filter(each => each.from != each.to))
 }

@@ -1,0 +1,34 @@
+// Joins the sides of the lines into loops. A loop keeps one face on its left all the way round.
+
+import ./junctions { Spoke, Side, opposite }
+
+pub type Links { next: List<Side>, previous: List<Side> }
+
+// A walk that arrives at a junction leaves by the next spoke clockwise, which is the sharpest left.
+pub fn Links.new(spokes: [Spoke]) -> Links {
+  var links = Links { next: List.filled(spokes.size, 0), previous: List.filled(spokes.size, 0) }
+  for fan in spokes.chunks_by(spoke => spoke.from) {
+    for at, spoke in fan {
+      links.join(opposite(fan[(at + 1) % fan.size].side), spoke.side)
+    }
+  }
+
+  links
+}
+
+fn Links.join(edit self, arriving: Side, leaving: Side) {
+  @next[arriving] = leaving
+  @previous[leaving] = arriving
+}
+
+// Visits the sides of a loop in order, beginning with `start`.
+pub fn Links.walk(self, start: Side, visit: fn(Side)) {
+  var side = start
+  for _ in 0..@next.size {
+    visit(side)
+    side = @next[side]
+    if side == start { return }
+  }
+
+  panic("every side is on a loop")
+}
