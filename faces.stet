@@ -1,9 +1,125 @@
 // Assembles line segments that meet at their ends into the faces that they enclose.
+//
+//     drawing = faces.assemble(segments)
+//     sides = drawing.sides("north wall")
 
 pub module
 
+import ./src/area
 import ./src/geometry
+import ./src/junctions { left_side, right_side, sorted_spokes }
+import ./src/links { Links }
+import ./src/nesting
+import ./src/regions { Regions }
+import ./src/sweep
 
 pub type Point = geometry.Point
 pub type Segment = geometry.Segment
 pub type Clash = geometry.Clash
+pub type Area = area.Area
+
+// Names a face within one drawing. Bounded faces are numbered from 1, from west to east.
+pub type FaceId = nesting.FaceId
+
+// The unbounded face, which every drawing has.
+pub const outside: FaceId = nesting.outside
+
+// The faces beside a line, as seen from its `from` end with the y axis pointing up.
+pub data Sides { left: FaceId, right: FaceId }
+
+// Why some segments don't make a drawing. Each Text is a label, and `first` is earlier in the input
+// than `second`.
+pub type Flaw = repeated_label(Text) | no_length(Text) | clash(Clashing)
+
+pub data Clashing { kind: Clash, first: Text, second: Text }
+
+Flaw is Shown {
+  fn text(self) -> Text {
+    match self {
+      :repeated_label(label) => "more than one line is labeled \"{label}\""
+      :no_length(label) => "line \"{label}\" ends where it starts"
+      :clash(Clashing { kind, first, second }) => {
+        fault = match kind {
+          :crossing => "cross"
+          :touching => "meet partway along one of them"
+          :overlapping => "overlap"
+        }
+
+        "lines \"{first}\" and \"{second}\" {fault}"
+      }
+    }
+  }
+}
+
+// Lines, and the faces that they enclose.
+pub type Drawing {
+  segments: List<Segment>,
+  line_by_label: Map<Text, Int>,
+  links: Links,
+  regions: Regions,
+  // The points where lines end, even those where only one does.
+  pub readonly junction_count: Size,
+  // The groups of lines that are connected to each other.
+  pub readonly piece_count: Size,
+}
+
+// Finds the faces, in O(n log n) time. The segments may be in any order, and point either way.
+pub fn assemble(take segments: List<Segment>) -> Drawing fails Flaw {
+  line_by_label = index_labels(segments)
+  spokes = sorted_spokes(segments)
+  below = sweep.sides_below(spokes) catch e {
+    (first, second) = (segments[e.first].label, segments[e.second].label)
+    fail :clash(Clashing { kind: e.kind, first, second })
+  }
+
+  links = Links.new(spokes)
+  nested = nesting.nest(spokes, links, below)
+  (junction_count, piece_count) = (below.size, nested.piece_count)
+  regions = Regions.new(spokes, nested)
+  if regions.by_face.size - 1 != segments.size - junction_count + piece_count {
+    panic("lines that don't clash obey Euler's formula")
+  }
+
+  Drawing { segments, line_by_label, links, regions, junction_count, piece_count }
+}
+
+fn index_labels(segments: [Segment]) -> Map<Text, Int> fails Flaw {
+  var line_by_label = Map<Text, Int>()
+  for line, segment in segments {
+    if line_by_label.has(segment.label) { fail :repeated_label(segment.label) }
+    if segment.from == segment.to { fail :no_length(segment.label) }
+    line_by_label[segment.label] = line
+  }
+
+  line_by_label
+}
+
+pub fn Drawing.segment_count(self) -> Int { @line_by_label.size }
+
+pub fn Drawing.bounded_face_count(self) -> Int { @regions.by_face.size - 1 }
+
+pub fn Drawing.has_face(self, face: FaceId) -> Bool { @regions.by_face.has(face) }
+
+// Returns none if no line has that label.
+pub fn Drawing.sides(self, label: Str) -> Sides? {
+  line = try @line_by_label.get(label)
+  Sides { left: @regions.face_of[left_side(line)], right: @regions.face_of[right_side(line)] }
+}
+
+// Whether a line has the same face on both sides.
+pub fn Sides.is_loose(self) -> Bool { @left == @right }
+
+// The labels of the lines that separate nothing, in the order that they were given.
+pub fn Drawing.loose_lines(self) -> List<Text> {
+  @segments.filter_map(segment => {
+    if (try @sides(segment.label)).is_loose() { segment.label } else { none }
+  })
+}
+
+// A face's area, without its holes. Returns none for the outside, and for a face that isn't there.
+pub fn Drawing.area(self, face: FaceId) -> Area? {
+  if face == outside { return none }
+  doubled = (try @regions.by_face.get(face)).doubled_area
+  if doubled.sign() <= 0 { panic("a bounded face has some area") }
+  Area { doubled: doubled.magnitude }
+}

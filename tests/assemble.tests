@@ -1,0 +1,65 @@
+import faces { Clashing, Flaw, Point, Segment, Sides, assemble, outside }
+import ./checks { area_text, expect_like_model }
+import ./model
+import ./sketches { Stroke, box, floor_plan, polygon, segment, segments_of }
+
+test "no lines leave only the outside" {
+  drawing = assemble([])
+  expect drawing.has_face(outside) and drawing.bounded_face_count() == 0
+  expect drawing.junction_count == 0 and drawing.piece_count == 0
+  expect drawing.sides("wall") is none and drawing.area(outside) is none and drawing.area(1) is none
+}
+
+test "left and right follow the way that a line was drawn" {
+  drawing = assemble(box("wall", 0, 0, 3, 1) + [segment("diagonal", (3, 1), (0, 0))])
+  expect drawing.sides("wall0") == Sides { left: 1, right: outside }
+  expect drawing.sides("diagonal") == Sides { left: 1, right: 2 }
+  expect area_text(drawing, 1) == "1.5" and drawing.area(2)?.to_float() == 1.5
+}
+
+test "lines that dangle, float or tie an island to a wall are loose" {
+  loose = [
+    segment("tie", (0, 0), (2, 2)),
+    segment("stub", (9, 9), (12, 9)),
+    segment("speck", (6, 6), (6, 7)),
+  ]
+
+  drawing = assemble(box("wall", 0, 0, 9, 9) + loose + box("pillar", 2, 2, 4, 4))
+  expect drawing.loose_lines() == ["tie", "stub", "speck"]
+  expect drawing.sides("speck") == Sides { left: 1, right: 1 }
+  expect drawing.sides("stub") == Sides { left: outside, right: outside }
+  expect area_text(drawing, 1) == "77" and drawing.piece_count == 2
+}
+
+test "areas are exact across the whole range of Int" {
+  (low, high) = (Int.min_value(), Int.max_value())
+  sliver = polygon("sliver", [(high - 2, high - 2), (high - 1, high - 2), (high - 1, high - 1)])
+  drawing = assemble(box("world", low, low, high, high) + sliver)
+  expect area_text(drawing, 1) == "340282366920938463426481119284349108224.5"
+  expect area_text(drawing, 2) == "0.5"
+}
+
+fn refusal(segments: [Segment]) -> Text {
+  _ = assemble(segments) catch e { return e.text() }
+  "accepted"
+}
+
+test "a refusal names the lines at fault" {
+  wall = segment("a", (0, 0), (4, 0))
+  expect refusal([wall, segment("a", (0, 1), (4, 1))]) == `more than one line is labeled "a"`
+  expect refusal([wall, segment("b", (7, 7), (7, 7))]) == `line "b" ends where it starts`
+  expect refusal([wall, segment("b", (2, -1), (2, 1))]) == `lines "a" and "b" cross`
+  expect refusal([wall, segment("b", (4, 0), (0, 0))]) == `lines "a" and "b" overlap`
+  expect refusal([wall, segment("b", (2, 3), (2, 0))])
+    == `lines "a" and "b" meet partway along one of them`
+}
+
+test "crowded strokes agree with the model" (strokes: List<Stroke>) {
+  segments = model.without_clashes(segments_of(strokes))
+  expect_like_model(assemble(segments), segments)
+}
+
+test "floor plans agree with the model" (seed: u64) {
+  segments = floor_plan(seed)
+  expect_like_model(assemble(segments), segments)
+}
