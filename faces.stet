@@ -7,16 +7,18 @@ pub module
 
 import ./src/area
 import ./src/geometry
-import ./src/junctions { left_side, right_side, sorted_spokes }
+import ./src/junctions { left_side, line_of, opposite, right_side, sorted_spokes }
 import ./src/links { Links }
 import ./src/nesting
 import ./src/regions { Regions }
+import ./src/rings
 import ./src/sweep
 
 pub type Point = geometry.Point
 pub type Segment = geometry.Segment
 pub type Clash = geometry.Clash
 pub type Area = area.Area
+pub type Ring = rings.Ring
 
 // Names a face within one drawing. Bounded faces are numbered from 1, from west to east.
 pub type FaceId = nesting.FaceId
@@ -26,6 +28,21 @@ pub const outside: FaceId = nesting.outside
 
 // The faces beside a line, as seen from its `from` end with the y axis pointing up.
 pub data Sides { left: FaceId, right: FaceId }
+
+// A face as it was when it was asked for. It's on the left of each of its rings, so the outline
+// runs counterclockwise and the holes clockwise. Rings may touch at corners, and have no loose
+// lines.
+pub data Face {
+  id: FaceId,
+  area: Area?,     // This is none only for the outside.
+  outline: Ring?,  // So is this.
+  holes: List<Ring>,
+  neighbors: List<Neighbor>,  // These are in the order of their ids.
+  loose_lines: List<Text>,
+}
+
+// A face that shares at least one line with another, and the labels of those lines.
+pub data Neighbor { face: FaceId, lines: List<Text> }
 
 // Why some segments don't make a drawing. Each Text is a label, and `first` is earlier in the input
 // than `second`.
@@ -122,4 +139,29 @@ pub fn Drawing.area(self, face: FaceId) -> Area? {
   doubled = (try @regions.by_face.get(face)).doubled_area
   if doubled.sign() <= 0 { panic("a bounded face has some area") }
   Area { doubled: doubled.magnitude }
+}
+
+// Every face, in the order of their ids, so the outside is first.
+pub fn Drawing.faces(self) -> List<Face> {
+  @regions.by_face.keys().sorted().map(id => @face(id) else panic("each key is a face"))
+}
+
+// Returns none for a face that isn't there. The time depends only on the size of this face.
+pub fn Drawing.face(self, id: FaceId) -> Face? {
+  sides = (try @regions.by_face.get(id)).sides
+  var holes = rings.rings_of(sides, @links, @segments)
+  outline = holes.find_where(rings.is_counterclockwise).map(at => holes.remove(at))
+
+  var shared = Map<FaceId, List<Text>>(), loose_lines = List<Text>()
+  for side in sides.keys().sorted() {
+    (line, beyond) = (line_of(side), @regions.face_of[opposite(side)])
+    if beyond != id {
+      shared.get_or_insert(beyond, []).push(@segments[line].label)
+    } else if side == left_side(line) {
+      loose_lines.push(@segments[line].label)
+    }
+  }
+
+  neighbors = shared.map((face, lines) => Neighbor { face, lines }).sorted_by(each => each.face)
+  Face { id, area: @area(id), outline, holes, neighbors, loose_lines }
 }

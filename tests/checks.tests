@@ -1,6 +1,6 @@
 // Expectations that several tests share.
 
-import faces { Drawing, FaceId, Segment }
+import faces { Drawing, Face, FaceId, Neighbor, Ring, Segment, outside }
 import ./model
 
 pub fn area_text(drawing: Drawing, face: FaceId) -> Text { drawing.area(face)?.text() else "none" }
@@ -27,4 +27,73 @@ pub fn expect_like_model(drawing: Drawing, segments: [Segment]) {
   expect drawing.junction_count == junctions and drawing.piece_count == pieces
   expect drawing.bounded_face_count() == expected.doubled_areas.size
   expect drawing.bounded_face_count() == segments.size - junctions + pieces
+
+  all = drawing.faces()
+  expect all.map(face => face.id) == Set.of([outside].list() + by_side).keys().sorted()
+  for face in all {
+    expect_rings(face, segments, by_side)
+    expect_neighbors(face, segments, by_side)
+  }
 }
+
+// The rings have to be simple, use each side of the face that isn't loose once, and give its area.
+fn expect_rings(face: Face, segments: [Segment], by_side: [FaceId]) {
+  var unused = List<Segment>()
+  for line, segment in segments {
+    (left, right) = (by_side[2 * line], by_side[2 * line + 1])
+    if left == face.id and right != face.id { unused.push(segment) }
+    if right == face.id and left != face.id { unused.push(reversed(segment)) }
+  }
+
+  var rings = copy face.holes
+  expect rings.all(hole => doubled_area(hole) < 0)
+  expect (face.outline is none) == (face.id == outside)
+  if face.outline is some(outline) {
+    rings.push(outline)
+    expect face.area?.to_float() == F64(rings.sum(doubled_area)) / 2.0
+  }
+
+  for Ring { corners, labels } in rings {
+    expect Set.of(corners).size == labels.size and corners.size == labels.size
+    expect corners.min() == corners[0]
+    for at, label in labels {
+      edge = Segment { label, from: corners[at], to: corners[(at + 1) % corners.size] }
+      _ = unused.remove(unused.find(edge) else panic("a ring's edge is a side of its face"))
+    }
+  }
+
+  expect unused.is_empty()
+}
+
+fn expect_neighbors(face: Face, segments: [Segment], by_side: [FaceId]) {
+  var neighbors = List<Neighbor>(), loose = List<Text>()
+  for other in Set.of(by_side).keys().sorted() {
+    var lines = List<Text>()
+    for line, segment in segments {
+      pair = (by_side[2 * line], by_side[2 * line + 1])
+      if pair == (face.id, other) or pair == (other, face.id) { lines.push(segment.label) }
+    }
+
+    if other == face.id {
+      loose = lines
+    } else if not lines.is_empty() {
+      neighbors.push(Neighbor { face: other, lines })
+    }
+  }
+
+  expect face.neighbors == neighbors and face.loose_lines == loose
+}
+
+fn doubled_area(ring: Ring) -> Int {
+  var total = 0
+  for at, a in ring.corners {
+    b = ring.corners[(at + 1) % ring.corners.size]
+    total += (a.x - b.x) * (a.y + b.y)
+  }
+
+  total
+}
+
+pub fn reversed(line: Segment) -> Segment { Segment { ..line, from: line.to, to: line.from } }
+
+pub fn face_of(drawing: Drawing, id: FaceId) -> Face { drawing.face(id) else panic("no such face") }

@@ -1,0 +1,74 @@
+import faces { Face, Neighbor, Point, Segment, assemble, outside }
+import random
+import ./checks { face_of, reversed }
+import ./sketches { box, floor_plan, polygon, segment }
+
+test "a room reports its outline, holes, neighbors and loose lines" {
+  tie = segment("tie", (0, 0), (2, 2))
+  drawing = assemble(box("w", 0, 0, 9, 9) + [tie] + box("p", 2, 2, 4, 4))
+  room = face_of(drawing, 1)
+  expect room.outline?.labels == ["w0", "w1", "w2", "w3"]
+  expect room.holes.map(hole => "{hole.corners}") == ["[(2, 2), (2, 4), (4, 4), (4, 2)]"]
+  expect room.loose_lines == ["tie"]
+  expect room.neighbors == [
+    Neighbor { face: outside, lines: ["w0", "w1", "w2", "w3"] },
+    Neighbor { face: 2, lines: ["p0", "p1", "p2", "p3"] },
+  ]
+
+  expect drawing.face(3) is none and drawing.face(-1) is none
+}
+
+test "a hole that touches the outline at a corner is a ring of its own" {
+  drawing = assemble(box("w", 0, 0, 9, 9) + polygon("t", [(9, 9), (5, 7), (7, 5)]))
+  room = face_of(drawing, 1)
+  expect room.outline?.labels == ["w0", "w1", "w2", "w3"]
+  expect room.holes.size == 1 and room.holes[0].labels == ["t0", "t2", "t1"]
+}
+
+test "faces that share only a corner aren't neighbors, and are two holes in the outside" {
+  drawing = assemble(box("a", 0, 0, 1, 1) + box("b", 1, 1, 2, 2))
+  expect face_of(drawing, 1).neighbors.map(each => each.face) == [outside]
+  expect face_of(drawing, outside).holes.size == 2
+}
+
+test "an island of two rooms is one hole" {
+  island = box("i", 2, 2, 4, 4) + [segment("divider", (2, 2), (4, 4))]
+  room = face_of(assemble(box("w", 0, 0, 9, 9) + island), 1)
+  expect room.holes.size == 1 and room.neighbors.map(each => each.face) == [outside, 2, 3]
+}
+
+// Lists of labels follow the order of the input, so they're sorted here.
+fn faces_with_sorted_labels(segments: [Segment]) -> List<Face> {
+  var all = assemble(copy segments).faces()
+  for edit face in all {
+    face.loose_lines.sort()
+    for edit neighbor in face.neighbors { neighbor.lines.sort() }
+  }
+
+  all
+}
+
+test "the order and the direction of the lines change no face, nor its id" (seed: u64) {
+  segments = floor_plan(seed)
+  var rng = random.new(seed)
+  var jumbled = segments.map(line => if rng.below(2) == 0 { reversed(line) } else { line })
+  rng.shuffle(edit jumbled)
+  expect faces_with_sorted_labels(jumbled) == faces_with_sorted_labels(segments)
+}
+
+fn enlarged(point: Point) -> Point { Point { x: point.x * (1 << 57), y: point.y * (1 << 57) } }
+
+test "a plan that's enlarged to the limits of Int keeps its faces" (seed: u64) {
+  segments = floor_plan(seed)
+  small = assemble(segments).faces()
+  large = assemble(segments.map(line => {
+    Segment { ..line, from: enlarged(line.from), to: enlarged(line.to) }
+  })).faces()
+
+  expect large.size == small.size
+  for at, face in small {
+    expect large[at].neighbors == face.neighbors and large[at].loose_lines == face.loose_lines
+    expect large[at].holes.map(hole => hole.labels) == face.holes.map(hole => hole.labels)
+    expect large[at].area?.doubled == face.area?.doubled.shl(2 * 57)
+  }
+}
