@@ -68,8 +68,21 @@ Flaw is Shown {
   }
 }
 
+// What erasing a line did. It either merged two faces, or was loose in the given one.
+pub type Erased = merged(Merge) | loose(FaceId)
+
+// The id `absorbed` names no face from now on.
+pub data Merge { kept: FaceId, absorbed: FaceId }
+
+pub data UnknownLine { label: Text }
+
+UnknownLine is Shown {
+  fn text(self) -> Text { "no line is labeled \"{@label}\"" }
+}
+
 // Lines, and the faces that they enclose.
 pub type Drawing {
+  // An erased line stays in `segments`, so that the others keep their numbers, and loses its label.
   segments: List<Segment>,
   line_by_label: Map<Text, Int>,
   links: Links,
@@ -164,4 +177,31 @@ pub fn Drawing.face(self, id: FaceId) -> Face? {
 
   neighbors = shared.map((face, lines) => Neighbor { face, lines }).sorted_by(each => each.face)
   Face { id, area: @area(id), outline, holes, neighbors, loose_lines }
+}
+
+// Removes a line, and merges the faces on its two sides. The merged face is the outside if either
+// was, and otherwise has the id of the larger one, or the lower id in a tie. No other id changes.
+pub fn Drawing.erase(edit self, label: Str) -> Erased fails UnknownLine {
+  line = @line_by_label.swap_remove(label) else fail UnknownLine { label }
+  (left, right) = (left_side(line), right_side(line))
+  sides = Sides { left: @regions.face_of[left], right: @regions.face_of[right] }
+  @regions.remove(left)
+  @regions.remove(right)
+
+  if sides.is_loose() {
+    // Nothing else joins a loose line's ends, so each end that has other lines is now a piece.
+    ends_left = Int(@links.detach(left)) + Int(@links.detach(right))
+    @junction_count -= 2 - ends_left
+    @piece_count += ends_left - 1
+    return :loose(sides.left)
+  }
+
+  if not (@links.detach(left) and @links.detach(right)) {
+    panic("a line between two faces has other lines at both ends")
+  }
+
+  kept = @regions.survivor(sides.left, sides.right)
+  absorbed = if kept == sides.left { sides.right } else { sides.left }
+  @regions.merge(kept, absorbed)
+  :merged(Merge { kept, absorbed })
 }

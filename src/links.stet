@@ -21,6 +21,13 @@ fn Links.join(edit self, arriving: Side, leaving: Side) {
   @previous[leaving] = arriving
 }
 
+// Takes a line out of the fan that `side` arrives at. Returns false if no other line ends there.
+pub fn Links.detach(edit self, side: Side) -> Bool {
+  if @next[side] == opposite(side) { return false }
+  @join(@previous[opposite(side)], @next[side])
+  true
+}
+
 // Visits the sides of a loop in order, beginning with `start`.
 pub fn Links.walk(self, start: Side, visit: fn(Side)) {
   var side = start

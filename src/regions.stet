@@ -3,7 +3,7 @@
 import big
 import ./geometry { cross }
 import ./junctions { Side, Spoke }
-import ./nesting { FaceId, Nesting }
+import ./nesting { FaceId, Nesting, outside }
 
 // The doubled area is the shoelace sum over the sides. Holes run clockwise, so they take their own
 // areas off, and the two sides of a loose line cancel. It means nothing for the outside.
@@ -25,4 +25,26 @@ pub fn Regions.new(spokes: [Spoke], nesting: Nesting) -> Regions {
   }
 
   Regions { face_of: nesting.face_of, by_face }
+}
+
+// Which of two faces keeps its id when they merge: the outside, or else the larger, or else the
+// lower id. A side that changes face thus at least doubles its area, or reaches the outside for
+// good, so a long run of merges moves each side only a few times.
+pub fn Regions.survivor(self, a: FaceId, b: FaceId) -> FaceId {
+  if a == outside or b == outside { return outside }
+  order = @by_face[a].doubled_area.compare(@by_face[b].doubled_area)
+  if order > 0 { a } else if order < 0 { b } else { min(a, b) }
+}
+
+pub fn Regions.merge(edit self, kept: FaceId, absorbed: FaceId) {
+  region = @by_face.swap_remove(absorbed) else panic("the absorbed face is there")
+  for side in region.sides { @face_of[side] = kept }
+  edit merged = @by_face[kept]
+  merged.sides.add_all(region.sides)
+  merged.doubled_area = merged.doubled_area.add(region.doubled_area)
+}
+
+// Takes a side out of its face. Its entry in `face_of` is never read again.
+pub fn Regions.remove(edit self, side: Side) {
+  _ = @by_face[@face_of[side]].sides.swap_remove(side)
 }
