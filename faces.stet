@@ -162,7 +162,7 @@ pub fn Drawing.faces(self) -> List<Face> {
 // Returns none for a face that isn't there. The time depends only on the size of this face.
 pub fn Drawing.face(self, id: FaceId) -> Face? {
   sides = (try @regions.by_face.get(id)).sides
-  var holes = rings.rings_of(sides, @links, @segments)
+  var holes = rings.rings_of(copy sides, @links, @segments)
   outline = holes.find_where(rings.is_counterclockwise).map(at => holes.remove(at))
 
   var shared = Map<FaceId, List<Text>>(), loose_lines = List<Text>()
