@@ -92,9 +92,22 @@ pub type Drawing {
   // The groups of lines that are connected to each other.
   pub readonly piece_count: Size,
 }
+  // Bounded faces number segments minus junctions plus connected pieces.
+  claim @regions.by_face.size - 1 == @line_by_label.size - @junction_count + @piece_count
+  claim every label, line in @line_by_label {
+    0 <= line < @segments.size
+      and @segments[line].label == label
+      and @regions.has_side(2 * line)
+      and @regions.has_side(2 * line + 1)
+  }
 
 // Finds the faces, in O(n log n) time. The segments may be in any order, and point either way.
 pub fn assemble(take segments: List<Segment>) -> Drawing fails Flaw {
+  claim if succeeds {
+    result.segment_count() == old segments.size
+      and every segment in old segments { result.sides(segment.label) is not none }
+  }
+
   line_by_label = index_labels(segments)
   spokes = sorted_spokes(segments)
   below = sweep.sides_below(spokes) catch e {
@@ -114,6 +127,14 @@ pub fn assemble(take segments: List<Segment>) -> Drawing fails Flaw {
 }
 
 fn index_labels(segments: [Segment]) -> Map<Text, Int> fails Flaw {
+  claim if succeeds {
+    result.size == segments.size
+      and (every segment in segments { result.has(segment.label) })
+      and every label, line in result {
+        0 <= line < segments.size and segments[line].label == label
+      }
+  }
+
   var line_by_label = Map<Text, Int>()
   for line, segment in segments {
     if line_by_label.has(segment.label) { fail :repeated_label(segment.label) }
@@ -126,12 +147,19 @@ fn index_labels(segments: [Segment]) -> Map<Text, Int> fails Flaw {
 
 pub fn Drawing.segment_count(self) -> Int { @line_by_label.size }
 
-pub fn Drawing.bounded_face_count(self) -> Int { @regions.by_face.size - 1 }
+pub fn Drawing.bounded_face_count(self) -> Int {
+  claim result == @segment_count() - @junction_count + @piece_count
+
+  @regions.by_face.size - 1
+}
 
 pub fn Drawing.has_face(self, face: FaceId) -> Bool { @regions.by_face.has(face) }
 
 // Returns none if no line has that label.
 pub fn Drawing.sides(self, label: Str) -> Sides? {
+  claim never panics
+  claim if result is some(sides) { @has_face(sides.left) and @has_face(sides.right) }
+
   line = try @line_by_label.get(label)
   Sides { left: @regions.face_of[left_side(line)], right: @regions.face_of[right_side(line)] }
 }
@@ -141,6 +169,10 @@ pub fn Sides.is_loose(self) -> Bool { @left == @right }
 
 // The labels of the lines that separate nothing, in the order that they were given.
 pub fn Drawing.loose_lines(self) -> List<Text> {
+  claim every label: Text {
+    result.has(label) == (@sides(label) is some(sides) and sides.left == sides.right)
+  }
+
   @segments.filter_map(segment => {
     if (try @sides(segment.label)).is_loose() { segment.label } else { none }
   })

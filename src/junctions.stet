@@ -24,6 +24,8 @@ pub fn Spoke.is_forward(self) -> Bool { @from < @to }
 // Returns two spokes for each segment, in the order of their junctions. A junction's spokes, called
 // its fan, run counterclockwise from just past due south, so the forward ones come first.
 pub fn sorted_spokes(segments: [Segment]) -> List<Spoke> {
+  claim result.size == 2 * segments.size
+
   var spokes = List<Spoke>()
   spokes.reserve(2 * segments.size)
   for line, segment in segments {

@@ -15,6 +15,8 @@ pub data Nesting { face_of: List<FaceId>, bounded_count: Size, piece_count: Size
 // `below` is what the sweep found under each junction. Junctions are taken in order, so each loop
 // is met at its least corner, and the line below that corner already has its faces.
 pub fn nest(spokes: [Spoke], links: Links, below: [Side?]) -> Nesting {
+  claim result.face_of.size == spokes.size
+
   var face_of = List<FaceId?>.filled(spokes.size, none)
   var bounded_count = 0, piece_count = 0, junction = 0
   for fan in spokes.chunks_by(spoke => spoke.from) {

@@ -10,16 +10,29 @@ import ./nesting { FaceId, Nesting, outside }
 pub data Region { sides: Set<Side>, doubled_area: big.Integer }
 
 pub type Regions { pub readonly face_of: List<FaceId>, pub readonly by_face: Map<FaceId, Region> }
+  claim @by_face.has(outside)
+  claim every face, region in @by_face {
+    every side in region.sides { 0 <= side < @face_of.size and @face_of[side] == face }
+  }
+
+// Whether the side is in a face that's still there.
+pub spec fn Regions.has_side(self, side: Side) -> Bool {
+  0 <= side < @face_of.size
+    and @by_face.get(@face_of[side]) is some(region)
+    and region.sides.has(side)
+}
 
 pub fn Regions.new(spokes: [Spoke], nesting: Nesting) -> Regions {
+  claim every side in 0..nesting.face_of.size { result.has_side(side) }
+
   var by_face = Map<FaceId, Region>()
   for face in 0..=nesting.bounded_count {
     by_face[face] = Region { sides: Set(), doubled_area: big.Integer.from_int(0) }
   }
 
+  for side, face in nesting.face_of { by_face[face].sides.add(side) }
   for spoke in spokes {
     edit region = by_face[nesting.face_of[spoke.side]]
-    region.sides.add(spoke.side)
     region.doubled_area =
       region.doubled_area.add(big.Integer.from_i128(cross(spoke.from, spoke.to)))
   }
@@ -37,6 +50,19 @@ pub fn Regions.survivor(self, a: FaceId, b: FaceId) -> FaceId {
 }
 
 pub fn Regions.merge(edit self, kept: FaceId, absorbed: FaceId) {
+  require absorbed != kept, absorbed != outside
+  claim every side: Side {
+    if (old self).has_side(side) {
+      @has_side(side)
+        and @face_of[side] == if old @face_of[side] == absorbed { kept } else { old @face_of[side] }
+    }
+  }
+
+  claim @by_face.size == old @by_face.size - 1
+  claim every face: FaceId {
+    @by_face.has(face) == ((old @by_face).has(face) and face != absorbed)
+  }
+
   region = @by_face.swap_remove(absorbed) else panic("the absorbed face is there")
   for side in region.sides { @face_of[side] = kept }
   edit merged = @by_face[kept]
