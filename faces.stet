@@ -178,8 +178,14 @@ pub fn Drawing.loose_lines(self) -> List<Text> {
   })
 }
 
+// What `area` returns, as a number for claims.
+pub spec fn Drawing.doubled_area(self, face: FaceId) -> Int { @regions.doubled_area(face) }
+
 // A face's area, without its holes. Returns none for the outside, and for a face that isn't there.
 pub fn Drawing.area(self, face: FaceId) -> Area? {
+  claim (result is not none) == (face != outside and @has_face(face))
+  claim if result is some(exact) { exact.doubled.value() == @doubled_area(face) > 0 }
+
   if face == outside { return none }
   doubled = (try @regions.by_face.get(face)).doubled_area
   if doubled.sign() <= 0 { panic("a bounded face has some area") }
@@ -214,11 +220,42 @@ pub fn Drawing.face(self, id: FaceId) -> Face? {
 // Removes a line, and merges the faces on its two sides. The merged face is the outside if either
 // was, and otherwise has the id of the larger one, or the lower id in a tie. No other id changes.
 pub fn Drawing.erase(edit self, label: Str) -> Erased fails UnknownLine {
+  claim fails == ((old self).sides(label) is none)
+  claim if fails { identical(self, old self) }
+  claim @sides(label) is none
+  claim if succeeds and (old self).sides(label) is some(sides) { result.fits(sides) }
+
+  // Every other line keeps its faces, and every other face its id and its area.
+  claim if succeeds {
+    every other: Text {
+      other == label or @sides(other) == result.sides_after((old self).sides(other))
+    }
+  }
+
+  claim if succeeds {
+    every face: FaceId {
+      @has_face(face) == ((old self).has_face(face) and result.face_after(face) == face)
+    }
+  }
+
+  claim if succeeds {
+    every face: FaceId {
+      if @has_face(face) and face != outside {
+        @doubled_area(face) == (old self).doubled_area(face) + result.area_gained(old self, face)
+      }
+    }
+  }
+
   line = @line_by_label.swap_remove(label) else fail UnknownLine { label }
   (left, right) = (left_side(line), right_side(line))
   sides = Sides { left: @regions.face_of[left], right: @regions.face_of[right] }
   @regions.remove(left)
   @regions.remove(right)
+
+  // The other lines have other numbers, so they still have both of their sides.
+  prove every _, other in @line_by_label {
+    other != line and @regions.has_side(2 * other) and @regions.has_side(2 * other + 1)
+  }
 
   if sides.is_loose() {
     // Nothing else joins a loose line's ends, so each end that has other lines is now a piece.
@@ -236,4 +273,34 @@ pub fn Drawing.erase(edit self, label: Str) -> Erased fails UnknownLine {
   absorbed = if kept == sides.left { sides.right } else { sides.left }
   @regions.merge(kept, absorbed)
   :merged(Merge { kept, absorbed })
+}
+
+// The claims of `erase` are written in these terms.
+
+// Whether this is the right outcome for a line with those sides.
+pub spec fn Erased.fits(self, sides: Sides) -> Bool {
+  match self {
+    :loose(face) => sides.left == face and sides.right == face
+    :merged(Merge { kept, absorbed }) => kept != absorbed
+      and absorbed != outside
+      and (sides == Sides { left: kept, right: absorbed }
+        or sides == Sides { left: absorbed, right: kept })
+  }
+}
+
+pub spec fn Erased.face_after(self, face: FaceId) -> FaceId {
+  if self is :merged(merge) and face == merge.absorbed { merge.kept } else { face }
+}
+
+pub spec fn Erased.sides_after(self, before: Sides?) -> Sides? {
+  sides = try before
+  Sides { left: @face_after(sides.left), right: @face_after(sides.right) }
+}
+
+pub spec fn Erased.area_gained(self, before: Drawing, face: FaceId) -> Int {
+  if self is :merged(merge) and face == merge.kept {
+    before.doubled_area(merge.absorbed)
+  } else {
+    0
+  }
 }

@@ -22,6 +22,10 @@ pub spec fn Regions.has_side(self, side: Side) -> Bool {
     and region.sides.has(side)
 }
 
+pub spec fn Regions.doubled_area(self, face: FaceId) -> Int {
+  if @by_face.get(face) is some(region) { region.doubled_area.value() } else { 0 }
+}
+
 pub fn Regions.new(spokes: [Spoke], nesting: Nesting) -> Regions {
   claim every side in 0..nesting.face_of.size { result.has_side(side) }
 
@@ -63,6 +67,11 @@ pub fn Regions.merge(edit self, kept: FaceId, absorbed: FaceId) {
     @by_face.has(face) == ((old @by_face).has(face) and face != absorbed)
   }
 
+  claim @doubled_area(kept) == (old self).doubled_area(kept) + (old self).doubled_area(absorbed)
+  claim every face: FaceId {
+    face == kept or face == absorbed or @doubled_area(face) == (old self).doubled_area(face)
+  }
+
   region = @by_face.swap_remove(absorbed) else panic("the absorbed face is there")
   for side in region.sides { @face_of[side] = kept }
   edit merged = @by_face[kept]
@@ -72,5 +81,15 @@ pub fn Regions.merge(edit self, kept: FaceId, absorbed: FaceId) {
 
 // Takes a side out of its face. Its entry in `face_of` is never read again.
 pub fn Regions.remove(edit self, side: Side) {
+  claim @face_of == old @face_of and @by_face.size == old @by_face.size
+  claim every other: Side {
+    other == side or @has_side(other) == (old self).has_side(other)
+  }
+
+  claim every face: FaceId {
+    @by_face.has(face) == (old @by_face).has(face)
+      and @doubled_area(face) == (old self).doubled_area(face)
+  }
+
   _ = @by_face[@face_of[side]].sides.swap_remove(side)
 }
