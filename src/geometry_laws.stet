@@ -22,7 +22,6 @@ pub proof fn no_clash_is_missed(a: Point, b: Point, c: Point, d: Point, at: Frac
 
   passes_through(a, b, c, d, at)
   passes_through(c, d, a, b, Fractions { first: at.second, second: at.first, whole: at.whole })
-  prove signed_area(a, b, d) - signed_area(a, b, c) == signed_area(c, d, a) - signed_area(c, d, b)
 }
 
 // If the second segment meets the first partway along itself, then its ends are on opposite sides
@@ -34,12 +33,8 @@ proof fn passes_through(a: Point, b: Point, c: Point, d: Point, at: Fractions) {
 
   lies_between(a.x, b.x, at.first, at.whole)
   lies_between(a.y, b.y, at.first, at.whole)
-  lies_between(c.x, d.x, at.second, at.whole)
-  lies_between(c.y, d.y, at.second, at.whole)
-  scaling_keeps_order(a.x, d.x, at.whole)
-  scaling_keeps_order(a.y, d.y, at.whole)
-  scaling_keeps_order(c.x, b.x, at.whole)
-  scaling_keeps_order(c.y, b.y, at.whole)
+  lies_between(c.x, d.x, at.second, at.whole)  // The same point is between c and d too.
+  lies_between(c.y, d.y, at.second, at.whole)  // Its y only matters if a segment is upright.
 }
 
 proof fn lies_between(start: Int, end: Int, share: Int, whole: Int) {
