@@ -13,3 +13,15 @@
 5. Erasing a line merges the faces on its two sides and no others, and their areas add up.
 6. Lines that cross, overlap or end partway along another are refused, and never give wrong faces.
 7. The faces don't depend on the order of the lines, or on which way each was drawn.
+
+## Other rules that a user would notice
+- Bounded faces are numbered from 1 by their least corner (by x, and then y), and from south to north where they share it. An absorbed face's id is never used again, so ids have gaps after a merge.
+- When two faces of equal area merge, the lower id is kept.
+- Faces are neighbors only if they share a line. A corner isn't enough.
+- A hole that touches the outline or another hole at a corner is a ring of its own. An island of several rooms that share walls is one hole, and an island of loose lines is none.
+- The outside's holes are the outer edges of what lies in it.
+- A ring begins at its least corner, and has a corner at every junction, even where it runs straight on. Holes are in the order of their corners, neighbors in the order of their ids, and other lists of labels in the order of the input.
+- A junction is any point where a line ends, even if only one does. It goes when its last line is erased.
+- Any text is a label, even an empty one, and labels are compared byte for byte.
+- If a drawing has several flaws, one is reported, and a repeated label or a line with no length comes before a clash.
+- No segments make a valid drawing, which has only the outside.

@@ -82,7 +82,7 @@ UnknownLine is Shown {
 
 // Lines, and the faces that they enclose.
 pub type Drawing {
-  // An erased line stays in `segments`, so that the others keep their numbers, and loses its label.
+  // An erased line leaves `line_by_label`, but stays here so that the others keep their numbers.
   segments: List<Segment>,
   line_by_label: Map<Text, Int>,
   links: Links,
@@ -101,7 +101,7 @@ pub type Drawing {
       and @regions.has_side(2 * line + 1)
   }
 
-// Finds the faces, in O(n log n) time. The segments may be in any order, and point either way.
+// Finds the faces, in about n log n steps. The segments may be in any order, and point either way.
 pub fn assemble(take segments: List<Segment>) -> Drawing fails Flaw {
   claim if succeeds {
     result.segment_count() == old segments.size
