@@ -1,4 +1,4 @@
-import faces { Clashing, Flaw, Point, Segment, Sides, assemble, outside }
+import faces { Sides, assemble, outside }
 import ./checks { area_text, expect_like_model }
 import ./model
 import ./sketches { Stroke, box, floor_plan, polygon, segment, segments_of }
@@ -37,21 +37,6 @@ test "areas are exact across the whole range of Int" {
   drawing = assemble(box("world", low, low, high, high) + sliver)
   expect area_text(drawing, 1) == "340282366920938463426481119284349108224.5"
   expect area_text(drawing, 2) == "0.5"
-}
-
-fn refusal(segments: [Segment]) -> Text {
-  _ = assemble(segments) catch e { return e.text() }
-  "accepted"
-}
-
-test "a refusal names the lines at fault" {
-  wall = segment("a", (0, 0), (4, 0))
-  expect refusal([wall, segment("a", (0, 1), (4, 1))]) == `more than one line is labeled "a"`
-  expect refusal([wall, segment("b", (7, 7), (7, 7))]) == `line "b" ends where it starts`
-  expect refusal([wall, segment("b", (2, -1), (2, 1))]) == `lines "a" and "b" cross`
-  expect refusal([wall, segment("b", (4, 0), (0, 0))]) == `lines "a" and "b" overlap`
-  expect refusal([wall, segment("b", (2, 3), (2, 0))])
-    == `lines "a" and "b" meet partway along one of them`
 }
 
 test "crowded strokes agree with the model" (strokes: List<Stroke>) {

@@ -1,9 +1,35 @@
 // Expectations that several tests share.
 
-import faces { Drawing, Face, FaceId, Neighbor, Ring, Segment, outside }
+import faces { Drawing, Face, FaceId, Neighbor, Ring, Segment, assemble, outside }
 import ./model
 
 pub fn area_text(drawing: Drawing, face: FaceId) -> Text { drawing.area(face)?.text() else "none" }
+
+// Expects a refusal just if there's a flaw, and that it's true of the lines that it names.
+pub fn expect_verdict_of_model(segments: [Segment]) {
+  is_well_formed = Set.of(segments.map(line => line.label)).size == segments.size
+    and segments.all(line => line.from != line.to)
+
+  _ = assemble(segments) catch e {
+    match e {
+      :repeated_label(label) => expect segments.count(line => line.label == label) > 1
+      :no_length(label) => expect segments.any(line => line.label == label and line.from == line.to)
+      :clash(named) => {
+        (first, second) = (position_of(segments, named.first), position_of(segments, named.second))
+        expect is_well_formed and first < second
+        expect model.clash(segments[first], segments[second]) == named.kind
+      }
+    }
+
+    return
+  }
+
+  expect is_well_formed and model.without_clashes(segments).size == segments.size
+}
+
+fn position_of(segments: [Segment], label: Str) -> Int {
+  segments.find_where(line => line.label == label) else panic("no line has that label")
+}
 
 // Expects the drawing to have the faces, areas and counts that the model finds for these segments.
 pub fn expect_like_model(drawing: Drawing, segments: [Segment]) {
