@@ -225,6 +225,12 @@ pub fn Drawing.erase(edit self, label: Str) -> Erased fails UnknownLine {
   claim @sides(label) is none
   claim if succeeds and (old self).sides(label) is some(sides) { result.fits(sides) }
 
+  // Of two bounded faces, the larger keeps its id, or the lower id does in a tie.
+  claim if succeeds and result is :merged(Merge { kept, absorbed }) and kept != outside {
+    lead = (old self).doubled_area(kept) - (old self).doubled_area(absorbed)
+    lead > 0 or (lead == 0 and kept < absorbed)
+  }
+
   // Every other line keeps its faces, and every other face its id and its area.
   claim if succeeds {
     every other: Text {

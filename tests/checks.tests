@@ -73,6 +73,7 @@ fn expect_rings(face: Face, segments: [Segment], by_side: [FaceId]) {
 
   var rings = copy face.holes
   expect rings.all(hole => doubled_area(hole) < 0)
+  expect rings.map(hole => hole.corners).is_sorted()
   expect (face.outline is none) == (face.id == outside)
   if face.outline is some(outline) {
     rings.push(outline)

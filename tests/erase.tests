@@ -2,7 +2,7 @@ import faces { Merge, Segment, Sides, UnknownLine, assemble, outside }
 import random
 import ./checks { area_text, expect_like_model, face_of }
 import ./model
-import ./sketches { Stroke, box, floor_plan, segment, segments_of }
+import ./sketches { Stroke, box, floor_plan, polygon, segment, segments_of }
 
 test "the larger face keeps its id, and gains the other's area" {
   var drawing = assemble(box("a", 0, 0, 5, 5) + box("b", 1, 1, 4, 4) + box("c", 7, 0, 8, 1))
@@ -13,6 +13,16 @@ test "the larger face keeps its id, and gains the other's area" {
 
   var ring = assemble(box("a", 0, 0, 9, 9) + box("b", 1, 1, 8, 8))
   expect ring.erase("b0") == :merged(Merge { kept: 2, absorbed: 1 })
+}
+
+test "the larger of two huge faces keeps its id, even if it's larger by only a half" {
+  size = each(1 << 27, 1 << 62)
+  (west, east) = (segment("west", (-size, 0), (0, 0)), segment("east", (0, 0), (size, 0)))
+  diamond = polygon("edge", [(-size, 0), (0, -size), (size, 0), (0, size)])
+  (y, kept, absorbed) = each((-1, 2, 1), (1, 1, 2))
+  speck = polygon("speck", [(0, 5 * y), (1, 5 * y), (0, 6 * y)])
+  var drawing = assemble(diamond + [west, east] + speck)
+  expect drawing.erase("west") == :merged(Merge { kept, absorbed })
 }
 
 test "of two equal faces, the lower id is kept" {

@@ -31,6 +31,32 @@ test "faces that share only a corner aren't neighbors, and are two holes in the 
   expect face_of(drawing, outside).holes.size == 2
 }
 
+test "holes are in the order of their corners" {
+  pillars = box("east", 6, 1, 7, 2) + box("north", 1, 7, 2, 8) + box("south", 1, 1, 2, 2)
+  wedges = polygon("up", [(3, 4), (5, 5), (5, 6)]) + polygon("down", [(3, 4), (5, 2), (5, 3)])
+  room = face_of(assemble(box("wall", 0, 0, 9, 9) + pillars + wedges), 1)
+  expect room.holes.map(hole => hole.labels[0]) == ["south3", "north3", "down2", "up2", "east3"]
+}
+
+test "an island of loose lines is no hole" {
+  corner = [segment("a", (2, 2), (4, 2)), segment("b", (4, 2), (4, 4))]
+  room = face_of(assemble(box("w", 0, 0, 9, 9) + corner), 1)
+  expect room.holes.is_empty() and room.loose_lines == ["a", "b"]
+}
+
+test "faces are numbered by their least corners, and then from south to north" (seed: u64) {
+  outlines = assemble(floor_plan(seed)).faces().filter_map(face => face.outline)
+  for at in 1..outlines.size {
+    (earlier, later) = (outlines[at - 1].corners, outlines[at].corners)
+    expect earlier[0] < later[0] or (earlier[0] == later[0] and slope(earlier) < slope(later))
+  }
+}
+
+// Of an outline's first edge, which is never upright.
+fn slope(corners: [Point]) -> F64 {
+  F64(corners[1].y - corners[0].y) / F64(corners[1].x - corners[0].x)
+}
+
 test "an island of two rooms is one hole" {
   island = box("i", 2, 2, 4, 4) + [segment("divider", (2, 2), (4, 4))]
   room = face_of(assemble(box("w", 0, 0, 9, 9) + island), 1)
