@@ -94,18 +94,15 @@ fn expect_rings(face: Face, segments: [Segment], by_side: [FaceId]) {
 
 fn expect_neighbors(face: Face, segments: [Segment], by_side: [FaceId]) {
   var neighbors = List<Neighbor>(), loose = List<Text>()
-  for other in Set.of(by_side).keys().sorted() {
-    var lines = List<Text>()
-    for line, segment in segments {
-      pair = (by_side[2 * line], by_side[2 * line + 1])
-      if pair == (face.id, other) or pair == (other, face.id) { lines.push(segment.label) }
-    }
+  var borders = List<(FaceId, Text)>()
+  for line, segment in segments {
+    (left, right) = (by_side[2 * line], by_side[2 * line + 1])
+    if left == face.id or right == face.id { borders.push((left + right - face.id, segment.label)) }
+  }
 
-    if other == face.id {
-      loose = lines
-    } else if not lines.is_empty() {
-      neighbors.push(Neighbor { face: other, lines })
-    }
+  for other in Set.of(borders.map(border => border.0)).keys().sorted() {
+    lines = borders.filter(border => border.0 == other).map(border => border.1)
+    if other == face.id { loose = lines } else { neighbors.push(Neighbor { face: other, lines }) }
   }
 
   expect face.neighbors == neighbors and face.loose_lines == loose

@@ -65,7 +65,11 @@ pub fn faces(segments: [Segment]) -> Faces {
       if level > 0 { cell_of[floor.upper_side] = cell.number }
       if level < spans.size { cell_of[ceiling.upper_side ^ 1] = cell.number }
       if level == 0 or level == spans.size { _ = flood.union(0, cell.number) }
-      for other in previous {
+
+      // Both slabs' cells run from south to north, so only a few can be level with this one.
+      start = previous.partition_point(other => other.ceiling.east <= floor.west)
+      for other in previous[start..] {
+        if other.floor.east >= ceiling.west { break }
         if max(other.floor.east, floor.west) < min(other.ceiling.east, ceiling.west) {
           _ = flood.union(other.number, cell.number)
         }

@@ -56,3 +56,47 @@ pub fn floor_plan(seed: u64) -> List<Segment> {
 
   model.without_clashes(segments.filter(each => each.from != each.to))
 }
+
+// A floor plan never strays further than this from the origin.
+const plot_reach = 80
+
+// Some two thousand lines with no clashes, in a random order. Each street is a row of floor plans,
+// in frames of its own. With the walls round the town, the sweep has several blocks of lines at
+// once.
+pub fn town(seed: u64) -> List<Segment> {
+  var rng = random.new(seed), segments = List<Segment>()
+  (streets, plots, pitch) = (3, 10, 2 * plot_reach + 10)
+  (east, north) = (plots * pitch, streets * pitch)
+  for depth in 1..=130 {
+    segments += box("wall {depth}.", -depth, -depth, east + depth, north + depth)
+  }
+
+  for street in 0..streets {
+    south = street * pitch
+    for inset in 1..=rng.below(4) {
+      segments += box(
+        "frame {street}.{inset}.",
+        inset,
+        south + inset,
+        east - inset,
+        south + pitch - inset,
+      )
+    }
+
+    for plot in 0..plots {
+      center = Point { x: plot * pitch + pitch / 2, y: south + pitch / 2 }
+      segments += floor_plan(u64(rng.below(1 << 32))).map(line => {
+        Segment {
+          label: "plot {street}.{plot} {line.label}",
+          from: moved(line.from, center),
+          to: moved(line.to, center),
+        }
+      })
+    }
+  }
+
+  rng.shuffle(edit segments)
+  segments
+}
+
+fn moved(point: Point, by: Point) -> Point { Point { x: point.x + by.x, y: point.y + by.y } }
