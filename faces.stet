@@ -128,6 +128,10 @@ pub fn assemble(take segments: List<Segment>) -> Drawing fails Flaw {
 
 fn index_labels(segments: [Segment]) -> Map<Text, Int> fails Flaw {
   claim if succeeds {
+    every segment in segments { segment.from != segment.to }
+  }
+
+  claim if succeeds {
     result.size == segments.size
       and (every segment in segments { result.has(segment.label) })
       and every label, line in result {

@@ -1,6 +1,6 @@
 // Points and segments, and the tests on them that the rest of the package relies on. Each test is
 // exact for any coordinates.
-part geometry_laws
+part geometry_laws, turn_laws
 
 // Points are ordered by x, and then by y.
 pub data Point { x: Int, y: Int }

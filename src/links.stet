@@ -1,13 +1,15 @@
 // Joins the sides of the lines into loops. A loop keeps one face on its left all the way round.
 
-import ./junctions { Spoke, Side, opposite }
+import ./junctions { Spoke, Side, fans_of, is_in_order, opposite }
 
 pub type Links { next: List<Side>, previous: List<Side> }
 
 // A walk that arrives at a junction leaves by the next spoke clockwise, which is the sharpest left.
 pub fn Links.new(spokes: [Spoke]) -> Links {
+  proved require is_in_order(spokes)
+
   var links = Links { next: List.filled(spokes.size, 0), previous: List.filled(spokes.size, 0) }
-  for fan in spokes.chunks_by(spoke => spoke.from) {
+  for fan in fans_of(spokes) {
     for at, spoke in fan {
       links.join(opposite(fan[(at + 1) % fan.size].side), spoke.side)
     }

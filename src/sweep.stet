@@ -4,7 +4,7 @@
 
 import ./block_list { BlockList }
 import ./geometry { Clash, clash, turn }
-import ./junctions { Spoke, Side, line_of }
+import ./junctions { Spoke, Side, fans_of, is_in_order, line_of }
 
 // Two lines that clash, by their numbers, with the earlier first.
 pub data Clashing { kind: Clash, first: Int, second: Int }
@@ -13,9 +13,11 @@ pub data Clashing { kind: Clash, first: Int, second: Int }
 // Segments that clash become neighbors before the sweep passes the first clash, so it's enough to
 // test each new pair of neighbors (Shamos and Hoey).
 pub fn sides_below(spokes: [Spoke]) -> List<Side?> fails Clashing {
+  proved require is_in_order(spokes)
+
   // The forward spokes that the sweep is crossing, from the lowest up.
   var crossed = BlockList<Spoke>.new(), below = List<Side?>()
-  for fan in spokes.chunks_by(spoke => spoke.from) {
+  for fan in fans_of(spokes) {
     junction = fan[0].from
     starting = fan[..fan.count(spoke => spoke.is_forward())]
     around = crossed.replace(

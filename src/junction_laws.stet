@@ -1,0 +1,125 @@
+// Says what it is for spokes to be complete and in order, and proves that sorting makes them so.
+part of junctions
+
+// Where a walk along this side begins.
+pub spec fn start_of(segments: [Segment], side: Side) -> Point {
+  segment = segments.get(side / 2) else return Point { x: 0, y: 0 }
+  if side % 2 == 0 { segment.from } else { segment.to }
+}
+
+pub spec fn end_of(segments: [Segment], side: Side) -> Point {
+  segment = segments.get(side / 2) else return Point { x: 0, y: 0 }
+  if side % 2 == 0 { segment.to } else { segment.from }
+}
+
+pub spec fn Spoke.is_of(self, segments: [Segment]) -> Bool {
+  0 <= @side < 2 * segments.size
+    and @from == start_of(segments, @side)
+    and @to == end_of(segments, @side)
+    and @from != @to
+}
+
+// Each side of each segment has just one spoke.
+pub spec fn are_spokes_of(spokes: [Spoke], segments: [Segment]) -> Bool {
+  spokes.size == 2 * segments.size
+    and (every spoke in spokes { spoke.is_of(segments) })
+    and spokes.all_distinct(spoke => spoke.side)
+    and every side in 0..spokes.size {
+      spokes.has(Spoke { from: start_of(segments, side), to: end_of(segments, side), side })
+    }
+}
+
+pub spec fn precedes(a: Spoke, b: Spoke) -> Bool {
+  if a.from != b.from { return a.from < b.from }
+  if (a.from < a.to) != (b.from < b.to) { return a.from < a.to }
+  signed_area(a.from, a.to, b.to) > 0
+}
+
+pub spec fn is_in_order(spokes: [Spoke]) -> Bool {
+  every j in 0..spokes.size {
+    every i in 0..j {
+      not precedes(spokes[j], spokes[i]) and spokes[i].side != spokes[j].side
+    }
+  }
+}
+
+// Whether these are all the spokes of one junction.
+pub spec fn is_fan(fan: [Spoke], spokes: [Spoke]) -> Bool {
+  fan.size > 0
+    and is_in_order(fan)
+    and (every spoke in fan { spoke.from == fan[0].from and spokes.has(spoke) })
+    and every spoke in spokes {
+      if spoke.from == fan[0].from { fan.has(spoke) }
+    }
+}
+
+// Each junction has one fan, and they're in the order of their junctions.
+pub spec fn are_fans(fans: [[Spoke]], spokes: [Spoke]) -> Bool {
+  (every fan in fans { is_fan(fan, spokes) })
+    and (every j in 0..fans.size {
+      every i in 0..j { fans[i][0].from < fans[j][0].from }
+    })
+    and every spoke in spokes {
+      any fan in fans { fan[0].from == spoke.from }
+    }
+}
+
+proof fn precedes_is_an_order(a: Spoke, b: Spoke, c: Spoke) {
+  require a.from != a.to, b.from != b.to, c.from != c.to
+  claim not (precedes(a, b) and precedes(b, a))
+  claim if precedes(a, c) { precedes(a, b) or precedes(b, c) }
+
+  geometry.turn_back(a.from, a.to, b.to)
+  geometry.turn_back(a.from, b.to, c.to)
+  geometry.turn_back(a.from, a.to, c.to)
+  if (a.from < a.to) == (a.from < b.to)
+      and (a.from < a.to) == (a.from < c.to)
+      and a.from == b.from
+      and a.from == c.from {
+    geometry.no_full_circle(a.from, a.to, b.to, c.to)
+  }
+}
+
+proof fn spokes_can_be_sorted(spokes: [Spoke]) {
+  require every spoke in spokes { spoke.from != spoke.to }
+  claim is_strict_weak_order(spokes, precedes)
+
+  prove every a in spokes {
+    every b in spokes {
+      every c in spokes {
+        not (precedes(a, b) and precedes(b, a))
+          and (not precedes(a, c) or precedes(a, b) or precedes(b, c))
+      }
+    }
+  } by {
+    precedes_is_an_order(a, b, c)
+  }
+}
+
+proof fn sorting_keeps_spokes(spokes: [Spoke], unsorted: [Spoke], segments: [Segment]) {
+  require is_permutation(spokes, unsorted), unsorted.size == 2 * segments.size
+  require every side, spoke in unsorted { spoke.side == side and spoke.is_of(segments) }
+  claim are_spokes_of(spokes, segments)
+
+  permutation_distinct(spokes, unsorted, spoke => spoke.side)
+  prove every side in 0..spokes.size { spokes.has(unsorted[side]) }
+}
+
+proof fn runs_are_fans(spokes: [Spoke]) {
+  require is_in_order(spokes)
+  decreases spokes.size
+  claim are_fans(spokes.chunks_by(spoke => spoke.from), spokes)
+
+  if spokes.size > 0 {
+    fans = spokes.chunks_by(spoke => spoke.from)
+    rest = spokes[fans[0].size..]
+    prove fans[0] == spokes[..fans[0].size]
+    prove fans[1..] == rest.chunks_by(spoke => spoke.from)
+    prove every spoke in fans[0] { spoke.from == spokes[0].from }
+    prove rest.size == 0 or rest[0].from != spokes[0].from
+    prove every spoke in rest { spokes[0].from < spoke.from }
+    runs_are_fans(rest)
+    prove is_fan(fans[0], spokes)
+    prove every fan in fans[1..] { is_fan(fan, spokes) and spokes[0].from < fan[0].from }
+  }
+}
