@@ -19,6 +19,24 @@ pub spec fn Spoke.is_of(self, segments: [Segment]) -> Bool {
     and @from != @to
 }
 
+// Positive if the point is over this forward spoke, and negative if it's under it.
+pub spec fn Spoke.height_of(self, point: Point) -> Int { signed_area(@from, @to, point) }
+
+// Of two forward spokes that run alongside and are apart.
+pub spec fn Spoke.is_under(self, other: Spoke) -> Bool {
+  opaque
+
+  geometry.begins_under(@from, @to, other.from, other.to)
+}
+
+pub spec fn Spoke.is_apart_from(self, other: Spoke) -> Bool {
+  geometry.are_apart(@from, @to, other.from, other.to)
+}
+
+pub spec fn Spoke.passes_under(self, point: Point) -> Bool {
+  @from < point < @to and @height_of(point) > 0
+}
+
 // Each side of each segment has just one spoke.
 pub spec fn are_spokes_of(spokes: [Spoke], segments: [Segment]) -> Bool {
   spokes.size == 2 * segments.size
@@ -27,6 +45,20 @@ pub spec fn are_spokes_of(spokes: [Spoke], segments: [Segment]) -> Bool {
     and every side in 0..spokes.size {
       spokes.has(Spoke { from: start_of(segments, side), to: end_of(segments, side), side })
     }
+}
+
+// The same line, seen from its other end.
+pub spec fn Spoke.twin(self) -> Spoke { Spoke { from: @to, to: @from, side: opposite(@side) } }
+
+pub spec fn are_paired(spokes: [Spoke]) -> Bool {
+  opaque
+
+  every spoke in spokes { spoke.from != spoke.to and spokes.has(spoke.twin()) }
+}
+
+pub proof fn has_twin(spokes: [Spoke], spoke: Spoke) {
+  require are_paired(spokes), spokes.has(spoke)
+  claim spoke.from != spoke.to and spokes.has(spoke.twin())
 }
 
 pub spec fn precedes(a: Spoke, b: Spoke) -> Bool {
@@ -99,10 +131,11 @@ proof fn spokes_can_be_sorted(spokes: [Spoke]) {
 proof fn sorting_keeps_spokes(spokes: [Spoke], unsorted: [Spoke], segments: [Segment]) {
   require is_permutation(spokes, unsorted), unsorted.size == 2 * segments.size
   require every side, spoke in unsorted { spoke.side == side and spoke.is_of(segments) }
-  claim are_spokes_of(spokes, segments)
+  claim are_spokes_of(spokes, segments) and are_paired(spokes)
 
   permutation_distinct(spokes, unsorted, spoke => spoke.side)
   prove every side in 0..spokes.size { spokes.has(unsorted[side]) }
+  prove every spoke in spokes { spoke.twin() == unsorted[opposite(spoke.side)] }
 }
 
 proof fn runs_are_fans(spokes: [Spoke]) {

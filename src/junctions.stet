@@ -26,7 +26,7 @@ pub fn Spoke.is_forward(self) -> Bool { @from < @to }
 // its fan, run counterclockwise from just past due south, so the forward ones come first.
 pub fn sorted_spokes(segments: [Segment]) -> List<Spoke> {
   proved require every segment in segments { segment.from != segment.to }
-  claim are_spokes_of(result, segments) and is_in_order(result)
+  claim are_spokes_of(result, segments) and are_paired(result) and is_in_order(result)
 
   var spokes = List<Spoke>()
   spokes.reserve(2 * segments.size)
