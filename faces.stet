@@ -6,7 +6,7 @@
 pub module
 
 import ./src/area
-import ./src/geometry
+import ./src/geometry { meet_only_at_ends }
 import ./src/junctions { left_side, line_of, opposite, right_side, sorted_spokes }
 import ./src/links { Links }
 import ./src/nesting
@@ -103,6 +103,9 @@ pub type Drawing {
 
 // Finds the faces, in about n log n steps. The segments may be in any order, and point either way.
 pub fn assemble(take segments: List<Segment>) -> Drawing fails Flaw {
+  // Every good drawing is accepted and no other, and a refusal is true of the lines that it names.
+  claim succeeds == (are_well_formed(old segments) and meet_only_at_ends(old segments))
+  claim if fails flaw { flaw.is_true_of(old segments) }
   claim if succeeds {
     result.segment_count() == old segments.size
       and every segment in old segments { result.sides(segment.label) is not none }
@@ -111,10 +114,12 @@ pub fn assemble(take segments: List<Segment>) -> Drawing fails Flaw {
   line_by_label = index_labels(segments)
   spokes = sorted_spokes(segments)
   below = sweep.sides_below(spokes) catch e {
+    proof sweep.clash_is_real(e, spokes, segments)
     (first, second) = (segments[e.first].label, segments[e.second].label)
     fail :clash(Clashing { kind: e.kind, first, second })
   }
 
+  proof sweep.all_are_apart(spokes, segments)
   links = Links.new(spokes)
   nested = nesting.nest(spokes, links, below)
   (junction_count, piece_count) = (below.size, nested.piece_count)
@@ -127,9 +132,8 @@ pub fn assemble(take segments: List<Segment>) -> Drawing fails Flaw {
 }
 
 fn index_labels(segments: [Segment]) -> Map<Text, Int> fails Flaw {
-  claim if succeeds {
-    every segment in segments { segment.from != segment.to }
-  }
+  claim succeeds == are_well_formed(segments)
+  claim if fails flaw { flaw.is_true_of(segments) }
 
   claim if succeeds {
     result.size == segments.size
@@ -141,6 +145,10 @@ fn index_labels(segments: [Segment]) -> Map<Text, Int> fails Flaw {
 
   var line_by_label = Map<Text, Int>()
   for line, segment in segments {
+    invariant line_by_label.size == line and are_well_formed(segments[..line])
+    invariant every i in 0..line { line_by_label.has(segments[i].label) }
+    invariant every label, at in line_by_label { 0 <= at < line and segments[at].label == label }
+
     if line_by_label.has(segment.label) { fail :repeated_label(segment.label) }
     if segment.from == segment.to { fail :no_length(segment.label) }
     line_by_label[segment.label] = line
@@ -283,6 +291,31 @@ pub fn Drawing.erase(edit self, label: Str) -> Erased fails UnknownLine {
   absorbed = if kept == sides.left { sides.right } else { sides.left }
   @regions.merge(kept, absorbed)
   :merged(Merge { kept, absorbed })
+}
+
+// The claims of `assemble` are written in these terms.
+
+// Whether each segment has some length, and a label of its own.
+pub spec fn are_well_formed(segments: [Segment]) -> Bool {
+  every j, later in segments {
+    later.from != later.to and every i in 0..j { segments[i].label != later.label }
+  }
+}
+
+pub spec fn Flaw.is_true_of(self, segments: [Segment]) -> Bool {
+  match self {
+    :repeated_label(label) => any j, later in segments {
+      later.label == label and any i in 0..j { segments[i].label == label }
+    }
+    :no_length(label) => any segment in segments {
+      segment.label == label and segment.from == segment.to
+    }
+    :clash(named) => are_well_formed(segments) and any j, later in segments {
+      later.label == named.second and any i in 0..j {
+        segments[i].label == named.first and segments[i].clashes_with(later, named.kind)
+      }
+    }
+  }
 }
 
 // The claims of `erase` are written in these terms.

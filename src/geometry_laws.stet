@@ -43,6 +43,22 @@ pub spec fn are_apart(a: Point, b: Point, c: Point, d: Point) -> Bool {
   }
 }
 
+pub spec fn Segment.clashes_with(self, other: Segment, kind: Clash) -> Bool {
+  is_clash(kind, @from, @to, other.from, other.to)
+}
+
+pub spec fn meet_only_at_ends(segments: [Segment]) -> Bool {
+  every j, later in segments {
+    every i in 0..j {
+      are_apart(segments[i].from, segments[i].to, later.from, later.to)
+    }
+  }
+}
+
+pub proof fn clash_is_not_apart(kind: Clash, a: Point, b: Point, c: Point, d: Point) {
+  claim not (is_clash(kind, a, b, c, d) and are_apart(a, b, c, d))
+}
+
 pub proof fn clash_is_exact(a: Point, b: Point, c: Point, d: Point) {
   require a < b, c < d
   claim (clash(a, b, c, d) is none) == are_apart(a, b, c, d)
@@ -75,7 +91,7 @@ pub proof fn either_order(a: Point, b: Point, c: Point, d: Point) {
 }
 
 // Nor which way the first one points.
-pub proof fn either_way(a: Point, b: Point, c: Point, d: Point) {
+proof fn either_way(a: Point, b: Point, c: Point, d: Point) {
   claim if are_apart(b, a, c, d) { are_apart(a, b, c, d) }
   claim every kind: Clash {
     if is_clash(kind, a, b, c, d) { is_clash(kind, b, a, c, d) }
@@ -88,6 +104,30 @@ pub proof fn either_way(a: Point, b: Point, c: Point, d: Point) {
       if clash_at(kind, a, b, c, d, at) { clash_at(kind, b, a, c, d, at.flipped()) }
     }
   }
+}
+
+// So it doesn't matter which way either one points.
+pub proof fn however_drawn(a: Point, b: Point, c: Point, d: Point) {
+  spec apart = are_apart(a, b, c, d)
+  claim are_apart(b, a, c, d) == apart
+    and are_apart(a, b, d, c) == apart
+    and are_apart(b, a, d, c) == apart
+  claim every kind: Clash {
+    if is_clash(kind, b, a, c, d) or is_clash(kind, a, b, d, c) or is_clash(kind, b, a, d, c) {
+      is_clash(kind, a, b, c, d)
+    }
+  }
+
+  either_way(a, b, c, d)
+  either_way(b, a, c, d)
+  either_way(a, b, d, c)
+  either_way(b, a, d, c)
+  either_way(c, d, a, b)
+  either_way(d, c, a, b)
+  either_order(a, b, c, d)
+  either_order(c, d, a, b)
+  either_order(a, b, d, c)
+  either_order(d, c, a, b)
 }
 
 spec fn Fractions.swapped(self) -> Fractions {

@@ -4,7 +4,7 @@
 part sweep_laws
 
 import ./block_list { BlockList }
-import ./geometry { Clash, Point, clash, turn }
+import ./geometry { Clash, Point, Segment, clash, turn }
 import ./junctions { Spoke, Side, are_paired, fans_of, is_fan, is_in_order, line_of }
 
 // Two lines that clash, by their numbers, with the earlier first.

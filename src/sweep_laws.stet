@@ -325,3 +325,58 @@ proof fn finds_floor(was: [Spoke], spokes: [Spoke], junction: Point, start: Int,
 
   if start > 0 { prove was[start - 1].passes_under(junction) }
 }
+
+// The rest says what the sweep's claims mean for the segments as they were given.
+
+pub proof fn clash_is_real(found: Clashing, spokes: [Spoke], segments: [Segment]) {
+  require junctions.are_spokes_of(spokes, segments), found.is_among(spokes)
+  claim 0 <= found.first < found.second < segments.size
+  claim segments[found.first].clashes_with(segments[found.second], found.kind)
+  claim not geometry.meet_only_at_ends(segments)
+
+  prove 0 <= found.first < found.second < segments.size
+
+  (first, second) = (segments[found.first], segments[found.second])
+  geometry.however_drawn(first.from, first.to, second.from, second.to)
+  geometry.however_drawn(second.from, second.to, first.from, first.to)
+  geometry.either_order(second.from, second.to, first.from, first.to)
+  geometry.clash_is_not_apart(found.kind, first.from, first.to, second.from, second.to)
+}
+
+spec fn forward_spoke(segments: [Segment], line: Int) -> Spoke {
+  require 0 <= line < segments.size <= 1 << 56
+
+  (from, to) = (segments[line].from, segments[line].to)
+  if from < to {
+    Spoke { from, to, side: 2 * line }
+  } else {
+    Spoke { from: to, to: from, side: 2 * line + 1 }
+  }
+}
+
+pub proof fn all_are_apart(spokes: [Spoke], segments: [Segment]) {
+  require junctions.are_spokes_of(spokes, segments), segments.size <= 1 << 56
+  require every spoke in spokes {
+    if spoke.from < spoke.to { is_settled(spoke, spokes) }
+  }
+
+  claim geometry.meet_only_at_ends(segments)
+
+  prove every j, later in segments {
+    every i in 0..j {
+      geometry.are_apart(segments[i].from, segments[i].to, later.from, later.to)
+    }
+  } by {
+    (a, b) = (forward_spoke(segments, i), forward_spoke(segments, j))
+    prove a.from == junctions.start_of(segments, a.side)
+      and a.to == junctions.end_of(segments, a.side)
+      and spokes.has(a)
+    prove b.from == junctions.start_of(segments, b.side)
+      and b.to == junctions.end_of(segments, b.side)
+      and spokes.has(b)
+    prove is_settled(a, spokes) and is_settled(b, spokes)
+    geometry.either_order(a.from, a.to, b.from, b.to)
+    prove a.is_apart_from(b)
+    geometry.however_drawn(segments[i].from, segments[i].to, later.from, later.to)
+  }
+}
