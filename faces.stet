@@ -100,6 +100,12 @@ pub type Drawing {
       and @regions.has_side(2 * line)
       and @regions.has_side(2 * line + 1)
   }
+  // No face keeps a side of a line that was erased.
+  claim every side: Int {
+    if @regions.has_side(side) {
+      side / 2 < @segments.size and @line_by_label.get(@segments[side / 2].label) == side / 2
+    }
+  }
 
 // Finds the faces, in about n log n steps. The segments may be in any order, and point either way.
 pub fn assemble(take segments: List<Segment>) -> Drawing fails Flaw {
@@ -206,18 +212,93 @@ pub fn Drawing.area(self, face: FaceId) -> Area? {
 
 // Every face, in the order of their ids, so the outside is first.
 pub fn Drawing.faces(self) -> List<Face> {
+  claim result.size == @bounded_face_count() + 1
+  claim every face in result { @has_face(face.id) and @face(face.id) == face }
+  claim every id: FaceId {
+    if @has_face(id) {
+      any face in result { face.id == id }
+    }
+  }
+
+  claim every at in 1..result.size { result[at - 1].id < result[at].id }
+
   @regions.by_face.keys().sorted().map(id => @face(id) else panic("each key is a face"))
 }
 
 // Returns none for a face that isn't there. The time depends only on the size of this face.
 pub fn Drawing.face(self, id: FaceId) -> Face? {
+  claim (result is not none) == @has_face(id)
+  claim if result is some(face) { face.id == id and face.area == @area(id) }
+
+  // Its loose lines and its neighbors are just those that `sides` gives.
+  claim if result is some(face) {
+    every label: Text { face.loose_lines.has(label) == (@beyond(id, label) == id) }
+  }
+
+  claim if result is some(face) {
+    every neighbor in face.neighbors {
+      neighbor.face != id and neighbor.lines.size > 0 and every label: Text {
+        neighbor.lines.has(label) == (@beyond(id, label) == neighbor.face)
+      }
+    }
+  }
+
+  claim if result is some(face) {
+    every label: Text {
+      if @beyond(id, label) is some(other) and other != id {
+        any neighbor in face.neighbors { neighbor.face == other }
+      }
+    }
+  }
+
+  claim if result is some(face) {
+    every at in 1..face.neighbors.size { face.neighbors[at - 1].face < face.neighbors[at].face }
+  }
+
   sides = (try @regions.by_face.get(id)).sides
   var holes = rings.rings_of(copy sides, @links, @segments)
   outline = holes.find_where(rings.is_counterclockwise).map(at => holes.remove(at))
+  (shared, loose_lines) = @borders(id, sides.keys().sorted())
+  neighbors = shared.map((face, lines) => Neighbor { face, lines }).sorted_by(each => each.face)
+  Face { id, area: @area(id), outline, holes, neighbors, loose_lines }
+}
+
+// Sorts out the labels of a face's sides, into those that it shares with each other face and those
+// that are loose.
+fn Drawing.borders(self, id: FaceId, sides: [Int]) -> (Map<FaceId, List<Text>>, List<Text>) {
+  proved require every side: Int {
+    sides.has(side) == (@regions.has_side(side) and @regions.face_of[side] == id)
+  }
+
+  claim every label: Text { result.1.has(label) == (@beyond(id, label) == id) }
+  claim every other, lines in result.0 {
+    other != id and lines.size > 0 and every label in lines { @beyond(id, label) == other }
+  }
+
+  claim every label: Text {
+    if @beyond(id, label) is some(other) and other != id {
+      result.0.get(other) is some(lines) and lines.has(label)
+    }
+  }
 
   var shared = Map<FaceId, List<Text>>(), loose_lines = List<Text>()
-  for side in sides.keys().sorted() {
+  for at, side in sides {
+    invariant every label in loose_lines { @beyond(id, label) == id }
+    invariant every other, lines in shared {
+      other != id and lines.size > 0 and every label in lines { @beyond(id, label) == other }
+    }
+
+    invariant every i in 0..at {
+      (label, other) = (@segments[sides[i] / 2].label, @regions.face_of[opposite(sides[i])])
+      if other == id {
+        sides[i] % 2 == 1 or loose_lines.has(label)
+      } else {
+        shared.get(other) is some(lines) and lines.has(label)
+      }
+    }
+
     (line, beyond) = (line_of(side), @regions.face_of[opposite(side)])
+    prove @beyond(id, @segments[line].label) == beyond
     if beyond != id {
       shared.get_or_insert(beyond, []).push(@segments[line].label)
     } else if side == left_side(line) {
@@ -225,8 +306,18 @@ pub fn Drawing.face(self, id: FaceId) -> Face? {
     }
   }
 
-  neighbors = shared.map((face, lines) => Neighbor { face, lines }).sorted_by(each => each.face)
-  Face { id, area: @area(id), outline, holes, neighbors, loose_lines }
+  prove every _, line in @line_by_label {
+    (@regions.face_of[2 * line] != id or sides.has(2 * line))
+      and (@regions.face_of[2 * line + 1] != id or sides.has(2 * line + 1))
+  }
+
+  (shared, loose_lines)
+}
+
+// The face across a line from the given one, or none if the line doesn't border that.
+pub spec fn Drawing.beyond(self, face: FaceId, label: Str) -> FaceId? {
+  sides = try @sides(label)
+  if sides.left == face { sides.right } else if sides.right == face { sides.left } else { none }
 }
 
 // Removes a line, and merges the faces on its two sides. The merged face is the outside if either

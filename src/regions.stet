@@ -27,6 +27,7 @@ pub spec fn Regions.doubled_area(self, face: FaceId) -> Int {
 }
 
 pub fn Regions.new(spokes: [Spoke], nesting: Nesting) -> Regions {
+  claim result.face_of == nesting.face_of
   claim every side in 0..nesting.face_of.size { result.has_side(side) }
 
   var by_face = Map<FaceId, Region>()
@@ -62,7 +63,11 @@ pub fn Regions.merge(edit self, kept: FaceId, absorbed: FaceId) {
     }
   }
 
-  claim @by_face.size == old @by_face.size - 1
+  claim every side: Side {
+    if @has_side(side) { (old self).has_side(side) }
+  }
+
+  claim @face_of.size == old @face_of.size and @by_face.size == old @by_face.size - 1
   claim every face: FaceId {
     @by_face.has(face) == ((old @by_face).has(face) and face != absorbed)
   }
@@ -82,6 +87,7 @@ pub fn Regions.merge(edit self, kept: FaceId, absorbed: FaceId) {
 // Takes a side out of its face. Its entry in `face_of` is never read again.
 pub fn Regions.remove(edit self, side: Side) {
   claim @face_of == old @face_of and @by_face.size == old @by_face.size
+  claim not @has_side(side)
   claim every other: Side {
     other == side or @has_side(other) == (old self).has_side(other)
   }
