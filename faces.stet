@@ -5,9 +5,12 @@
 
 pub module
 
+part src/drawing_laws
+
 import ./src/area
+import ./src/counts
 import ./src/geometry { meet_only_at_ends }
-import ./src/junctions { left_side, line_of, opposite, right_side, sorted_spokes }
+import ./src/junctions { Spoke, left_side, line_of, opposite, right_side, sorted_spokes }
 import ./src/links { Links }
 import ./src/nesting
 import ./src/regions { Regions }
@@ -100,6 +103,10 @@ pub type Drawing {
       and @regions.has_side(2 * line)
       and @regions.has_side(2 * line + 1)
   }
+  // The count of junctions is the true one.
+  claim @junction_count == counts.junctions_of(remaining(@segments, @line_by_label)).size
+  claim are_well_formed(@segments)
+    and are_linked(remaining(@segments, @line_by_label), @segments, @links)
   // No face keeps a side of a line that was erased.
   claim every side: Int {
     if @regions.has_side(side) {
@@ -134,6 +141,9 @@ pub fn assemble(take segments: List<Segment>) -> Drawing fails Flaw {
     panic("lines that don't clash obey Euler's formula")
   }
 
+  prove remaining(segments, line_by_label) == segments
+  proof all_are_linked(segments, spokes, links)
+  proof a_fan_for_each_junction(segments, spokes, junctions.fans_of(spokes))
   Drawing { segments, line_by_label, links, regions, junction_count, piece_count }
 }
 
@@ -162,6 +172,9 @@ fn index_labels(segments: [Segment]) -> Map<Text, Int> fails Flaw {
 
   line_by_label
 }
+
+// The lines that haven't been erased, for claims.
+pub spec fn Drawing.lines(self) -> [Segment] { remaining(@segments, @line_by_label) }
 
 pub fn Drawing.segment_count(self) -> Int { @line_by_label.size }
 
@@ -366,15 +379,20 @@ pub fn Drawing.erase(edit self, label: Str) -> Erased fails UnknownLine {
     other != line and @regions.has_side(2 * other) and @regions.has_side(2 * other + 1)
   }
 
+  spec (lines, rest) = ((old self).lines(), remaining(@segments, @line_by_label))
+  proof one_line_goes(@segments, old @line_by_label, @line_by_label, line)
+  proof line_is_linked(lines, @segments, @links, line)
+  ends_left = Int(@links.detach(left)) + Int(@links.detach(right))
+  proof erasing_keeps_links(@segments, line, lines, rest, old @links, @links)
+
   if sides.is_loose() {
     // Nothing else joins a loose line's ends, so each end that has other lines is now a piece.
-    ends_left = Int(@links.detach(left)) + Int(@links.detach(right))
     @junction_count -= 2 - ends_left
     @piece_count += ends_left - 1
     return :loose(sides.left)
   }
 
-  if not (@links.detach(left) and @links.detach(right)) {
+  if ends_left < 2 {
     panic("a line between two faces has other lines at both ends")
   }
 

@@ -1,0 +1,125 @@
+// Ties a drawing's links and counts to the lines that it still has.
+part of faces
+
+// The lines whose labels haven't been erased.
+spec fn remaining(segments: [Segment], line_by_label: Map<Text, Int>) -> [Segment] {
+  segments.filter(segment => line_by_label.has(segment.label))
+}
+
+// Whether the links have both sides of each of the lines, and no others.
+spec fn are_linked(lines: [Segment], segments: [Segment], links: Links) -> Bool {
+  opaque
+
+  links.is_sound()
+    and links.starts.size == 2 * segments.size
+    and (every line in lines { segments.has(line) })
+    and every at, segment in segments {
+      if lines.has(segment) {
+        links.starts[2 * at] == segment.from and links.starts[2 * at + 1] == segment.to
+      } else {
+        links.starts[2 * at] is none and links.starts[2 * at + 1] is none
+      }
+    }
+}
+
+proof fn links_have_junction(lines: [Segment], segments: [Segment], links: Links, point: Point) {
+  require are_linked(lines, segments, links)
+  claim links.starts.has(point) == counts.is_junction(lines, point)
+
+  prove every side, start in links.starts {
+    if start == point {
+      lines.has(segments[side / 2]) and start == junctions.start_of(segments, side)
+    }
+  }
+}
+
+proof fn all_are_linked(segments: [Segment], spokes: [Spoke], links: Links) {
+  require junctions.are_spokes_of(spokes, segments),
+    links.is_sound(),
+    links.starts.size == spokes.size
+  require every spoke in spokes { links.starts[spoke.side] == spoke.from }
+  claim are_linked(segments, segments, links)
+
+  prove every side in 0..spokes.size { links.starts[side] == junctions.start_of(segments, side) }
+}
+
+proof fn a_fan_for_each_junction(segments: [Segment], spokes: [Spoke], fans: [[Spoke]]) {
+  require junctions.are_spokes_of(spokes, segments), junctions.are_fans(fans, spokes)
+  claim every point: Point {
+    counts.is_junction(segments, point) == any fan in fans { fan[0].from == point }
+  }
+
+  claim counts.junctions_of(segments).size == fans.size
+
+  prove every side in 0..spokes.size {
+    any fan in fans { fan[0].from == junctions.start_of(segments, side) }
+  }
+
+  prove every at, segment in segments {
+    segment.from == junctions.start_of(segments, 2 * at)
+      and segment.to == junctions.start_of(segments, 2 * at + 1)
+  }
+
+  prove every fan in fans { counts.is_junction(segments, fan[0].from) } by {
+    prove spokes.has(fan[0]) and fan[0].is_of(segments)
+  }
+
+  counts.same_points(
+    counts.junctions_of(segments),
+    fans.map(fan => fan.first()?.from else Point { x: 0, y: 0 }),
+  )
+}
+
+// The links say rightly whether each end of an erased line is still a junction.
+proof fn erasing_keeps_links(
+  segments: [Segment],
+  line: Int,
+  lines: [Segment],
+  rest: [Segment],
+  before: Links,
+  now: Links,
+) {
+  require are_well_formed(segments),
+    0 <= line < segments.size,
+    counts.lacks_just(rest, lines, segments[line])
+  require are_linked(lines, segments, before), now.is_sound()
+  require before.starts.size == 2 * segments.size
+
+  spec halfway = before.starts.with_item_at(2 * line + 1, none)
+
+  require now.starts == halfway.with_item_at(2 * line, none)
+
+  claim are_linked(rest, segments, now)
+  claim counts.junctions_of(rest).size
+    == counts.junctions_of(lines).size
+      - 2
+      + Int(halfway.has(segments[line].to))
+      + Int(now.starts.has(segments[line].from))
+
+  prove are_linked(rest, segments, now)
+  links_have_junction(rest, segments, now, segments[line].from)
+  links_have_junction(rest, segments, now, segments[line].to)
+  prove halfway.has(segments[line].to) == now.starts.has(segments[line].to)
+  counts.junctions_after_erasing(rest, lines, segments[line])
+}
+
+proof fn line_is_linked(lines: [Segment], segments: [Segment], links: Links, line: Int) {
+  require are_linked(lines, segments, links), 0 <= line < segments.size, lines.has(segments[line])
+  claim links.is_sound() and links.starts.size == 2 * segments.size
+  claim links.starts[2 * line] == segments[line].from
+    and links.starts[2 * line + 1] == segments[line].to
+}
+
+proof fn one_line_goes(
+  segments: [Segment],
+  before: Map<Text, Int>,
+  now: Map<Text, Int>,
+  line: Int,
+) {
+  require are_well_formed(segments), 0 <= line < segments.size, before.has(segments[line].label)
+  require every label: Text {
+    now.has(label) == (before.has(label) and label != segments[line].label)
+  }
+
+  claim counts.lacks_just(remaining(segments, now), remaining(segments, before), segments[line])
+}
