@@ -124,6 +124,13 @@ pub fn assemble(take segments: List<Segment>) -> Drawing fails Flaw {
       and every segment in old segments { result.sides(segment.label) is not none }
   }
 
+  // Each island is in the face that's straight below it, so no line lies between the two.
+  claim if succeeds {
+    every corner in counts.junctions_of(old segments) {
+      if counts.begins_piece(old segments, corner) { result.is_nested_at(old segments, corner) }
+    }
+  }
+
   line_by_label = index_labels(segments)
   spokes = sorted_spokes(segments)
   below = sweep.sides_below(spokes) catch e {
@@ -134,7 +141,7 @@ pub fn assemble(take segments: List<Segment>) -> Drawing fails Flaw {
 
   proof sweep.all_are_apart(spokes, segments)
   links = Links.new(spokes)
-  nested = nesting.nest(spokes, links, below)
+  nested = nesting.nest(spokes, links, below, proof_only(segments))
   (junction_count, piece_count) = (below.size, nested.piece_count)
   regions = Regions.new(spokes, nested)
   if regions.by_face.size - 1 != segments.size - junction_count + piece_count {
@@ -144,7 +151,9 @@ pub fn assemble(take segments: List<Segment>) -> Drawing fails Flaw {
   prove remaining(segments, line_by_label) == segments
   proof all_are_linked(segments, spokes, links)
   proof a_fan_for_each_junction(segments, spokes, junctions.fans_of(spokes))
-  Drawing { segments, line_by_label, links, regions, junction_count, piece_count }
+  drawing = Drawing { segments, line_by_label, links, regions, junction_count, piece_count }
+  proof pieces_are_nested(drawing, spokes, junctions.fans_of(spokes), below)
+  drawing
 }
 
 fn index_labels(segments: [Segment]) -> Map<Text, Int> fails Flaw {
@@ -425,6 +434,40 @@ pub spec fn Flaw.is_true_of(self, segments: [Segment]) -> Bool {
       }
     }
   }
+}
+
+// Whether the face under the lowest line that leaves a corner is the face over the highest line
+// that passes under the corner, or the outside if none does.
+pub spec fn Drawing.is_nested_at(self, lines: [Segment], corner: Point) -> Bool {
+  opaque
+
+  any lowest in lines {
+    lowest.lesser_end() == corner
+      and (every line in lines {
+        if line.lesser_end() == corner { not line.is_under(lowest) }
+      })
+      and if every line in lines { not line.passes_under(corner) } {
+        @face_under(lowest) == outside
+      } else {
+        any highest in lines {
+          highest.passes_under(corner)
+            and (every line in lines {
+              if line.passes_under(corner) { line == highest or line.is_under(highest) }
+            })
+            and @face_under(lowest) == @face_over(highest)
+        }
+      }
+  }
+}
+
+pub spec fn Drawing.face_over(self, line: Segment) -> FaceId? {
+  sides = try @sides(line.label)
+  if line.from < line.to { sides.left } else { sides.right }
+}
+
+pub spec fn Drawing.face_under(self, line: Segment) -> FaceId? {
+  sides = try @sides(line.label)
+  if line.from < line.to { sides.right } else { sides.left }
 }
 
 // The claims of `erase` are written in these terms.

@@ -17,6 +17,43 @@ pub spec fn junctions_of(lines: [Segment]) -> [Point] {
   including(including(junctions_of(lines[..lines.size - 1]), line.from), line.to)
 }
 
+// The least point that's connected to this one. Each line in turn joins the pieces at its two ends.
+pub spec fn least_connected(lines: [Segment], point: Point) -> Point {
+  opaque
+
+  claim result <= point
+
+  line = lines.last() else return point
+  earlier = lines[..lines.size - 1]
+  (a, b) = (least_connected(earlier, line.from), least_connected(earlier, line.to))
+  least = least_connected(earlier, point)
+  if least == a or least == b {
+    if a < b { a } else { b }
+  } else {
+    least
+  }
+}
+
+pub spec fn are_connected(lines: [Segment], a: Point, b: Point) -> Bool {
+  least_connected(lines, a) == least_connected(lines, b)
+}
+
+pub spec fn begins_piece(lines: [Segment], point: Point) -> Bool {
+  least_connected(lines, point) == point
+}
+
+// Each connected piece has one least junction.
+pub spec fn piece_count(lines: [Segment]) -> Int {
+  junctions_of(lines).count(point => begins_piece(lines, point))
+}
+
+pub proof fn ends_are_connected(lines: [Segment]) {
+  decreases lines.size
+  claim every line in lines { are_connected(lines, line.from, line.to) }
+
+  if lines.size > 0 { ends_are_connected(lines[..lines.size - 1]) }
+}
+
 spec fn including(points: [Point], point: Point) -> [Point] {
   if points.has(point) { points } else { points + [point] }
 }

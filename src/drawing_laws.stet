@@ -123,3 +123,93 @@ proof fn one_line_goes(
 
   claim counts.lacks_just(remaining(segments, now), remaining(segments, before), segments[line])
 }
+
+// What `nest` claims of spokes holds of the segments as they were given.
+proof fn pieces_are_nested(drawing: Drawing, spokes: [Spoke], fans: [[Spoke]], below: [Int?]) {
+  spec (segments, face_of) = (drawing.segments, drawing.regions.face_of)
+
+  require junctions.are_spokes_of(spokes, segments),
+    junctions.are_fans(fans, spokes),
+    below.size == fans.size
+  require every segment in segments { drawing.line_by_label.has(segment.label) }
+  require every at, fan in fans {
+    sweep.is_floor(below[at], fan[0].from, spokes)
+      and (not nesting.starts_piece(fan, segments)
+        or face_of.get(opposite(fan[0].side))
+          == if below[at] is some(side) { face_of.get(side) } else { some(outside) })
+  }
+
+  claim every corner in counts.junctions_of(segments) {
+    if counts.begins_piece(segments, corner) { drawing.is_nested_at(segments, corner) }
+  }
+
+  a_fan_for_each_junction(segments, spokes, fans)
+  prove every at, fan in fans {
+    if nesting.starts_piece(fan, segments) { drawing.is_nested_at(segments, fan[0].from) }
+  } by {
+    piece_is_nested(drawing, spokes, fan, below[at])
+  }
+}
+
+proof fn piece_is_nested(drawing: Drawing, spokes: [Spoke], fan: [Spoke], floor: Int?) {
+  spec (segments, face_of) = (drawing.segments, drawing.regions.face_of)
+
+  require junctions.are_spokes_of(spokes, segments), junctions.is_fan(fan, spokes)
+  require every segment in segments { drawing.line_by_label.has(segment.label) }
+  require nesting.starts_piece(fan, segments), sweep.is_floor(floor, fan[0].from, spokes)
+  require face_of.get(opposite(fan[0].side))
+    == if floor is some(side) { face_of.get(side) } else { some(outside) }
+
+  claim drawing.is_nested_at(segments, fan[0].from)
+
+  corner = fan[0].from
+  prove fan[0].is_of(segments)
+  lowest = segments[fan[0].side / 2]
+  counts.ends_are_connected(segments)
+  prove counts.are_connected(segments, lowest.from, lowest.to)
+  prove corner < fan[0].to
+  spoke_has_faces(drawing, fan[0])
+  prove every at, line in segments {
+    if line.lesser_end() == corner { not line.is_under(lowest) }
+  } by {
+    junctions.has_forward_spoke(spokes, segments, at)
+    prove fan.has(junctions.forward_spoke(segments, at))
+    prove not junctions.precedes(junctions.forward_spoke(segments, at), fan[0])
+  }
+
+  if floor is some(side) {
+    if spokes.first_where(
+      spoke => sweep.is_highest_under(spoke, corner, spokes) and spoke.side == side
+    ) is some(found) {
+      prove found.is_of(segments)
+      spoke_has_faces(drawing, found)
+      highest = segments[side / 2]
+      prove highest.passes_under(corner)
+      prove every at, line in segments {
+        if line.passes_under(corner) { line == highest or line.is_under(highest) }
+      } by {
+        junctions.has_forward_spoke(spokes, segments, at)
+        prove junctions.forward_spoke(segments, at).passes_under(corner)
+      }
+    }
+  } else {
+    prove every at, line in segments { not line.passes_under(corner) } by {
+      junctions.has_forward_spoke(spokes, segments, at)
+      prove not junctions.forward_spoke(segments, at).passes_under(corner)
+    }
+  }
+}
+
+proof fn spoke_has_faces(drawing: Drawing, spoke: Spoke) {
+  require spoke.is_of(drawing.segments), spoke.from < spoke.to
+
+  spec line = drawing.segments[spoke.side / 2]
+
+  require drawing.line_by_label.has(line.label)
+
+  claim line.lesser_end() == spoke.from and line.greater_end() == spoke.to
+  claim drawing.face_over(line) == drawing.regions.face_of.get(spoke.side)
+  claim drawing.face_under(line) == drawing.regions.face_of.get(opposite(spoke.side))
+
+  prove drawing.line_by_label.get(line.label) == spoke.side / 2
+}

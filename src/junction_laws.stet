@@ -47,6 +47,26 @@ pub spec fn are_spokes_of(spokes: [Spoke], segments: [Segment]) -> Bool {
     }
 }
 
+pub spec fn forward_spoke(segments: [Segment], line: Int) -> Spoke {
+  require 0 <= line < segments.size <= 1 << 56
+
+  (from, to) = (segments[line].from, segments[line].to)
+  if from < to {
+    Spoke { from, to, side: 2 * line }
+  } else {
+    Spoke { from: to, to: from, side: 2 * line + 1 }
+  }
+}
+
+pub proof fn has_forward_spoke(spokes: [Spoke], segments: [Segment], line: Int) {
+  require are_spokes_of(spokes, segments), 0 <= line < segments.size <= 1 << 56
+
+  spec spoke = forward_spoke(segments, line)
+  claim spokes.has(spoke) and spoke.from < spoke.to
+
+  prove spoke.from == start_of(segments, spoke.side) and spoke.to == end_of(segments, spoke.side)
+}
+
 // The same line, seen from its other end.
 pub spec fn Spoke.twin(self) -> Spoke { Spoke { from: @to, to: @from, side: opposite(@side) } }
 

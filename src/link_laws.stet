@@ -198,3 +198,13 @@ proof fn detaching_is_sound(before: Links, now: Links, gone: Side) {
     }
   }
 }
+
+// A walk goes on from the junction that it arrived at, and can be followed backward.
+pub proof fn leads_on(links: Links, side: Side) {
+  require links.is_sound(), links.has(opposite(side))
+  claim 0 <= side < links.next.size and links.has(links.next[side])
+  claim links.starts[links.next[side]] == links.starts[opposite(side)]
+    and links.previous[links.next[side]] == side
+
+  prove links.is_joined_up(opposite(side))
+}

@@ -6,7 +6,7 @@ import ./junctions { Spoke, Side, fans_of, is_in_order, opposite }
 
 pub type Links {
   pub readonly next: List<Side>,
-  previous: List<Side>,
+  pub readonly previous: List<Side>,
   // The junction that each side leaves, or none once it's detached from that.
   pub readonly starts: ProofOnly<List<Point?>>,
   // Where each side's spoke was in its fan.

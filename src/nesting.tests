@@ -6,7 +6,7 @@ import /tests/sketches { Stroke, box, floor_plan, segments_of }
 
 fn nesting_of(segments: [Segment]) -> Nesting {
   spokes = sorted_spokes(segments)
-  nest(spokes, Links.new(spokes), sides_below(spokes))
+  nest(spokes, Links.new(spokes), sides_below(spokes), proof_only(segments))
 }
 
 test "an island belongs to the smallest face around it" {

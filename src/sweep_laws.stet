@@ -10,9 +10,13 @@ pub spec fn is_floor(found: Side?, point: Point, spokes: [Spoke]) -> Bool {
 
   side = found else return every spoke in spokes { not spoke.passes_under(point) }
   any floor in spokes {
-    floor.side == side and floor.passes_under(point) and every spoke in spokes {
-      if spoke.passes_under(point) { spoke == floor or spoke.is_under(floor) }
-    }
+    floor.side == side and is_highest_under(floor, point, spokes)
+  }
+}
+
+pub spec fn is_highest_under(floor: Spoke, point: Point, spokes: [Spoke]) -> Bool {
+  floor.passes_under(point) and every spoke in spokes {
+    if spoke.passes_under(point) { spoke == floor or spoke.is_under(floor) }
   }
 }
 
@@ -343,17 +347,6 @@ pub proof fn clash_is_real(found: Clashing, spokes: [Spoke], segments: [Segment]
   geometry.clash_is_not_apart(found.kind, first.from, first.to, second.from, second.to)
 }
 
-spec fn forward_spoke(segments: [Segment], line: Int) -> Spoke {
-  require 0 <= line < segments.size <= 1 << 56
-
-  (from, to) = (segments[line].from, segments[line].to)
-  if from < to {
-    Spoke { from, to, side: 2 * line }
-  } else {
-    Spoke { from: to, to: from, side: 2 * line + 1 }
-  }
-}
-
 pub proof fn all_are_apart(spokes: [Spoke], segments: [Segment]) {
   require junctions.are_spokes_of(spokes, segments), segments.size <= 1 << 56
   require every spoke in spokes {
@@ -367,13 +360,9 @@ pub proof fn all_are_apart(spokes: [Spoke], segments: [Segment]) {
       geometry.are_apart(segments[i].from, segments[i].to, later.from, later.to)
     }
   } by {
-    (a, b) = (forward_spoke(segments, i), forward_spoke(segments, j))
-    prove a.from == junctions.start_of(segments, a.side)
-      and a.to == junctions.end_of(segments, a.side)
-      and spokes.has(a)
-    prove b.from == junctions.start_of(segments, b.side)
-      and b.to == junctions.end_of(segments, b.side)
-      and spokes.has(b)
+    (a, b) = (junctions.forward_spoke(segments, i), junctions.forward_spoke(segments, j))
+    junctions.has_forward_spoke(spokes, segments, i)
+    junctions.has_forward_spoke(spokes, segments, j)
     prove is_settled(a, spokes) and is_settled(b, spokes)
     geometry.either_order(a.from, a.to, b.from, b.to)
     prove a.is_apart_from(b)

@@ -58,6 +58,23 @@ pub spec fn ends_under(a: Point, b: Point, c: Point, d: Point) -> Bool {
   if b < d { signed_area(c, d, b) < 0 } else if d < b { signed_area(a, b, d) > 0 } else { true }
 }
 
+pub spec fn Segment.lesser_end(self) -> Point {
+  if @from < @to { @from } else { @to }
+}
+
+pub spec fn Segment.greater_end(self) -> Point {
+  if @from < @to { @to } else { @from }
+}
+
+// Of two segments that run alongside and are apart.
+pub spec fn Segment.is_under(self, other: Segment) -> Bool {
+  begins_under(@lesser_end(), @greater_end(), other.lesser_end(), other.greater_end())
+}
+
+pub spec fn Segment.passes_under(self, point: Point) -> Bool {
+  @lesser_end() < point < @greater_end() and signed_area(@lesser_end(), @greater_end(), point) > 0
+}
+
 // Segments that run alongside are apart just if they end in the order that they begin.
 pub proof fn order_is_kept(a: Point, b: Point, c: Point, d: Point) {
   require a < b, c < d, a < d, c < b, begins_under(a, b, c, d)
