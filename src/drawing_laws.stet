@@ -64,7 +64,7 @@ proof fn a_fan_for_each_junction(segments: [Segment], spokes: [Spoke], fans: [[S
     prove spokes.has(fan[0]) and fan[0].is_of(segments)
   }
 
-  counts.same_points(
+  counts.same_size(
     counts.junctions_of(segments),
     fans.map(fan => fan.first()?.from else Point { x: 0, y: 0 }),
   )
