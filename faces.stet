@@ -9,6 +9,7 @@ part src/drawing_laws
 
 import ./src/area
 import ./src/counts
+import ./src/euler { Plan, are_linked }
 import ./src/geometry { meet_only_at_ends }
 import ./src/junctions { Spoke, left_side, line_of, opposite, right_side, sorted_spokes }
 import ./src/links { Links }

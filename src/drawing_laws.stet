@@ -6,22 +6,6 @@ spec fn remaining(segments: [Segment], line_by_label: Map<Text, Int>) -> [Segmen
   segments.filter(segment => line_by_label.has(segment.label))
 }
 
-// Whether the links have both sides of each of the lines, and no others.
-spec fn are_linked(lines: [Segment], segments: [Segment], links: Links) -> Bool {
-  opaque
-
-  links.is_sound()
-    and links.starts.size == 2 * segments.size
-    and (every line in lines { segments.has(line) })
-    and every at, segment in segments {
-      if lines.has(segment) {
-        links.starts[2 * at] == segment.from and links.starts[2 * at + 1] == segment.to
-      } else {
-        links.starts[2 * at] is none and links.starts[2 * at + 1] is none
-      }
-    }
-}
-
 proof fn links_have_junction(lines: [Segment], segments: [Segment], links: Links, point: Point) {
   require are_linked(lines, segments, links)
   claim links.starts.has(point) == counts.is_junction(lines, point)
