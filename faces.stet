@@ -91,6 +91,7 @@ pub type Drawing {
   line_by_label: Map<Text, Int>,
   links: Links,
   regions: Regions,
+  depths: ProofOnly<List<Int>>,  // See `Plan`.
   // The points where lines end, even those where only one does.
   pub readonly junction_count: Size,
   // The groups of lines that are connected to each other.
@@ -104,10 +105,12 @@ pub type Drawing {
       and @regions.has_side(2 * line)
       and @regions.has_side(2 * line + 1)
   }
-  // The count of junctions is the true one.
+  // Those counts are the true ones.
+  claim @line_by_label.size == remaining(@segments, @line_by_label).size
   claim @junction_count == counts.junctions_of(remaining(@segments, @line_by_label)).size
+  claim @piece_count == counts.piece_count(remaining(@segments, @line_by_label))
   claim are_well_formed(@segments)
-    and are_linked(remaining(@segments, @line_by_label), @segments, @links)
+    and plan_of(@segments, @line_by_label, @links, @regions, @depths).is_sound()
   // No face keeps a side of a line that was erased.
   claim every side: Int {
     if @regions.has_side(side) {
@@ -121,7 +124,8 @@ pub fn assemble(take segments: List<Segment>) -> Drawing fails Flaw {
   claim succeeds == (are_well_formed(old segments) and meet_only_at_ends(old segments))
   claim if fails flaw { flaw.is_true_of(old segments) }
   claim if succeeds {
-    result.segment_count() == old segments.size
+    result.lines() == old segments
+      and result.segment_count() == old segments.size
       and every segment in old segments { result.sides(segment.label) is not none }
   }
 
@@ -152,7 +156,25 @@ pub fn assemble(take segments: List<Segment>) -> Drawing fails Flaw {
   prove remaining(segments, line_by_label) == segments
   proof all_are_linked(segments, spokes, links)
   proof a_fan_for_each_junction(segments, spokes, junctions.fans_of(spokes))
-  drawing = Drawing { segments, line_by_label, links, regions, junction_count, piece_count }
+  spec depths = first_depths(nested.bounded_count)
+  proof first_plan_is_sound(
+    plan_of(segments, line_by_label, links, regions, depths),
+    nested.bounded_count,
+  )
+  proof every_piece_is_counted(segments, spokes, junctions.fans_of(spokes))
+
+  // No piece was missed, and one too many would have failed the test of Euler's formula.
+  proof euler.each_face_takes_a_line(plan_of(segments, line_by_label, links, regions, depths))
+  drawing = Drawing {
+    segments,
+    line_by_label,
+    links,
+    regions,
+    depths: proof_only(depths),
+    junction_count,
+    piece_count,
+  }
+
   proof pieces_are_nested(drawing, spokes, junctions.fans_of(spokes), below)
   drawing
 }
@@ -349,6 +371,7 @@ pub fn Drawing.erase(edit self, label: Str) -> Erased fails UnknownLine {
   claim fails == ((old self).sides(label) is none)
   claim if fails { identical(self, old self) }
   claim @sides(label) is none
+  claim @lines() == (old self).lines().filter(line => line.label != label)
   claim if succeeds and (old self).sides(label) is some(sides) { result.fits(sides) }
 
   // Of two bounded faces, the larger keeps its id, or the lower id does in a tie.
@@ -391,14 +414,27 @@ pub fn Drawing.erase(edit self, label: Str) -> Erased fails UnknownLine {
 
   spec (lines, rest) = ((old self).lines(), remaining(@segments, @line_by_label))
   proof one_line_goes(@segments, old @line_by_label, @line_by_label, line)
+  proof order_is_kept(@segments, old @line_by_label, @line_by_label, label)
   proof line_is_linked(lines, @segments, @links, line)
-  ends_left = Int(@links.detach(left)) + Int(@links.detach(right))
+  var ends_left = Int(@links.detach(left))
+  spec halfway = @links
+  ends_left += Int(@links.detach(right))
   proof erasing_keeps_links(@segments, line, lines, rest, old @links, @links)
 
   if sides.is_loose() {
     // Nothing else joins a loose line's ends, so each end that has other lines is now a piece.
     @junction_count -= 2 - ends_left
     @piece_count += ends_left - 1
+    proof erasing_keeps_plan(
+      old self,
+      @line_by_label,
+      halfway,
+      @links,
+      @regions,
+      line,
+      sides.left,
+      sides.left,
+    )
     return :loose(sides.left)
   }
 
@@ -409,6 +445,17 @@ pub fn Drawing.erase(edit self, label: Str) -> Erased fails UnknownLine {
   kept = @regions.survivor(sides.left, sides.right)
   absorbed = if kept == sides.left { sides.right } else { sides.left }
   @regions.merge(kept, absorbed)
+  @depths = proof_only(euler.merged_depths(@depths, kept, absorbed))
+  proof erasing_keeps_plan(
+    old self,
+    @line_by_label,
+    halfway,
+    @links,
+    @regions,
+    line,
+    kept,
+    absorbed,
+  )
   :merged(Merge { kept, absorbed })
 }
 

@@ -6,6 +6,126 @@ spec fn remaining(segments: [Segment], line_by_label: Map<Text, Int>) -> [Segmen
   segments.filter(segment => line_by_label.has(segment.label))
 }
 
+spec fn plan_of(
+  segments: [Segment],
+  line_by_label: Map<Text, Int>,
+  links: Links,
+  regions: Regions,
+  depths: [Int],
+) -> Plan {
+  Plan {
+    segments,
+    lines: remaining(segments, line_by_label),
+    links,
+    face_of: regions.face_of,
+    faces: regions.by_face.keys(),
+    depths,
+  }
+}
+
+// At first a face's id serves as its depth.
+spec fn first_depths(bounded_count: Size) -> [Int] { range_list(0, bounded_count + 1) }
+
+proof fn first_plan_is_sound(plan: Plan, bounded_count: Size) {
+  require are_well_formed(plan.segments),
+    plan.segments.size <= 1 << 56,
+    are_linked(plan.lines, plan.segments, plan.links)
+  require plan.lines == plan.segments,
+    plan.face_of.size == 2 * plan.segments.size,
+    plan.depths == first_depths(bounded_count)
+  require every face in plan.faces { 0 <= face <= bounded_count }
+  require every side, onward in plan.links.next {
+    plan.face_of.get(onward) == plan.face_of.get(side)
+  }
+
+  require every face in 1..=bounded_count {
+    any side, own in plan.face_of {
+      own == face and plan.face_of.get(opposite(side)) is some(other) and 0 <= other < face
+    }
+  }
+
+  claim plan.is_sound()
+
+  prove every side in 0..plan.face_of.size { plan.links.has(side) } by {
+    line_is_linked(plan.lines, plan.segments, plan.links, side / 2)
+  }
+}
+
+proof fn every_piece_is_counted(segments: [Segment], spokes: [Spoke], fans: [[Spoke]]) {
+  require junctions.are_spokes_of(spokes, segments), junctions.are_fans(fans, spokes)
+  claim counts.piece_count(segments) <= fans.count(fan => nesting.starts_piece(fan, segments))
+
+  a_fan_for_each_junction(segments, spokes, fans)
+  corners = counts.junctions_of(segments).filter(point => counts.begins_piece(segments, point))
+  starting = fans.filter(fan => nesting.starts_piece(fan, segments)).map(fan => fan.first()?.from)
+  pigeonhole(corners, point => some(point), starting)
+}
+
+proof fn erasing_keeps_plan(
+  before: Drawing,
+  line_by_label: Map<Text, Int>,
+  halfway: Links,
+  links: Links,
+  regions: Regions,
+  line: Int,
+  kept: FaceId,
+  absorbed: FaceId,
+) {
+  spec was =
+    plan_of(before.segments, before.line_by_label, before.links, before.regions, before.depths)
+  spec now = plan_of(
+    before.segments,
+    line_by_label,
+    links,
+    regions,
+    euler.merged_depths(before.depths, kept, absorbed),
+  )
+
+  require 0 <= line < before.segments.size,
+    before.regions.has_side(2 * line),
+    before.regions.has_side(2 * line + 1)
+  require counts.lacks_just(now.lines, was.lines, before.segments[line]),
+    now.lines.size == was.lines.size - 1
+  require are_linked(now.lines, now.segments, links)
+  require halfway.bypasses(before.links, 2 * line), links.bypasses(halfway, 2 * line + 1)
+
+  spec (left, right) = (was.face(2 * line), was.face(2 * line + 1))
+
+  require (kept, absorbed) == (left, right) or (kept, absorbed) == (right, left),
+    absorbed == kept or absorbed != outside
+  require regions.by_face.size == before.regions.by_face.size - Int(kept != absorbed)
+  require every face: FaceId {
+    if regions.by_face.has(face) {
+      before.regions.by_face.has(face) and (face == kept or face != absorbed)
+    }
+  }
+
+  require regions.face_of.size == before.regions.face_of.size
+  require every side: Int {
+    if before.regions.has_side(side) and side / 2 != line {
+      regions.face_of[side]
+        == if before.regions.face_of[side] == absorbed {
+          kept
+        } else {
+          before.regions.face_of[side]
+        }
+    }
+  }
+
+  claim now.is_sound()
+    and counts.join_count(now.lines) == counts.join_count(was.lines) - Int(kept == absorbed)
+
+  prove every side in 0..now.face_of.size {
+    if links.has(side) { before.regions.has_side(side) and side / 2 != line }
+  } by {
+    prove before.links.has(side) and side / 2 != line
+    prove was.lines.has(before.segments[side / 2])
+    prove before.line_by_label.get(before.segments[side / 2].label) == side / 2
+  }
+
+  euler.erasing_keeps_euler(was, halfway, now, line, kept, absorbed)
+}
+
 proof fn links_have_junction(lines: [Segment], segments: [Segment], links: Links, point: Point) {
   require are_linked(lines, segments, links)
   claim links.starts.has(point) == counts.is_junction(lines, point)
@@ -94,6 +214,21 @@ proof fn line_is_linked(lines: [Segment], segments: [Segment], links: Links, lin
     and links.starts[2 * line + 1] == segments[line].to
 }
 
+proof fn order_is_kept(
+  segments: [Segment],
+  before: Map<Text, Int>,
+  now: Map<Text, Int>,
+  gone: Str,
+) {
+  require every label: Text { now.has(label) == (before.has(label) and label != gone) }
+  decreases segments.size
+  claim remaining(segments, now) == remaining(segments, before).filter(line => line.label != gone)
+
+  if segments.size > 0 {
+    order_is_kept(segments[..segments.size - 1], before, now, gone)
+  }
+}
+
 proof fn one_line_goes(
   segments: [Segment],
   before: Map<Text, Int>,
@@ -105,7 +240,15 @@ proof fn one_line_goes(
     now.has(label) == (before.has(label) and label != segments[line].label)
   }
 
-  claim counts.lacks_just(remaining(segments, now), remaining(segments, before), segments[line])
+  spec (lines, rest) = (remaining(segments, before), remaining(segments, now))
+  claim counts.lacks_just(rest, lines, segments[line]) and rest.size == lines.size - 1
+
+  count_differs_at(
+    segments,
+    line,
+    segment => before.has(segment.label),
+    segment => now.has(segment.label),
+  )
 }
 
 // What `nest` claims of spokes holds of the segments as they were given.

@@ -270,3 +270,136 @@ pub proof fn each_face_takes_a_line(plan: Plan) {
   prove every face in bounded { plan.has_door(face) }
   doors_join_nothing(plan, bounded.map(face => plan.door_of(face)))
 }
+
+// Euler's formula, with the true counts of junctions and pieces.
+pub spec fn Plan.obeys_euler(self) -> Bool {
+  @faces.all_distinct(face => face) and join_count(@lines) == @lines.size - (@faces.size - 1)
+}
+
+// Whether this is `before` without a line, whose two faces are now `kept`. They're the same if the
+// line was loose.
+pub spec fn Plan.follows(self, before: Plan, line: Int, kept: FaceId, absorbed: FaceId) -> Bool {
+  (left, right) = (before.face(2 * line), before.face(2 * line + 1))
+  @segments == before.segments
+    and 0 <= line < @segments.size
+    and counts.lacks_just(@lines, before.lines, @segments[line])
+    and @lines.size == before.lines.size - 1
+    and are_linked(@lines, @segments, @links)
+    and ((kept, absorbed) == (left, right) or (kept, absorbed) == (right, left))
+    and before.faces.has(kept)
+    and before.faces.has(absorbed)
+    and (absorbed == kept or absorbed != outside)
+    and @faces.all_distinct(face => face)
+    and @faces.size == before.faces.size - Int(kept != absorbed)
+    and (every face in @faces {
+      before.faces.has(face) and (face == kept or face != absorbed)
+    })
+    and @face_of.size == before.face_of.size
+    and (every side in 0..@face_of.size {
+      if @links.has(side) {
+        @face(side) == if before.face(side) == absorbed { kept } else { before.face(side) }
+      }
+    })
+    and @depths == merged_depths(before.depths, kept, absorbed)
+}
+
+// A merged face is as shallow as either was.
+pub spec fn merged_depths(depths: [Int], kept: FaceId, absorbed: FaceId) -> [Int] {
+  if depths.get(kept) is some(own) and depths.get(absorbed) is some(other) and other < own {
+    depths.with_item_at(kept, other)
+  } else {
+    depths
+  }
+}
+
+pub proof fn erasing_keeps_euler(
+  before: Plan,
+  halfway: Links,
+  now: Plan,
+  line: Int,
+  kept: FaceId,
+  absorbed: FaceId,
+) {
+  require before.is_sound(), before.obeys_euler(), now.follows(before, line, kept, absorbed)
+  require halfway.bypasses(before.links, 2 * line), now.links.bypasses(halfway, 2 * line + 1)
+  claim now.is_sound() and now.obeys_euler()
+
+  prove every side: Side {
+    now.links.has(side) == (before.links.has(side) and side / 2 != line)
+  }
+
+  erasing_keeps_loops(before, halfway, now, line, kept, absorbed)
+  erasing_keeps_doors(before, now, line, kept, absorbed)
+  counts.joins_after_erasing(now.lines, before.lines, before.segments[line])
+  if kept == absorbed {
+    // The same faces have one line fewer to take, so this one must have joined two pieces.
+    each_face_takes_a_line(now)
+  } else {
+    is_no_bridge(before, now.lines, line)
+  }
+}
+
+proof fn erasing_keeps_loops(
+  before: Plan,
+  halfway: Links,
+  now: Plan,
+  line: Int,
+  kept: FaceId,
+  absorbed: FaceId,
+) {
+  require before.is_sound(), now.follows(before, line, kept, absorbed)
+  require halfway.bypasses(before.links, 2 * line), now.links.bypasses(halfway, 2 * line + 1)
+  claim now.loops_keep_faces()
+
+  side_is_linked(before, 2 * line)
+  side_is_linked(before, 2 * line + 1)
+  prove every side, onward in now.links.next {
+    if now.links.has(side) { now.face(onward) == now.face(side) }
+  } by {
+    starts_are_right(now, side)
+    leads_on(now.links, side)
+    side_is_linked(before, side)
+    prove halfway.has(opposite(side)) and halfway.has(2 * line)
+    prove halfway.next[2 * line + 1] == before.links.next[2 * line + 1]
+      or halfway.next[2 * line + 1] == before.links.next[2 * line]
+    prove halfway.next[side]
+      == if before.links.next[side] == 2 * line + 1 {
+        before.links.next[2 * line]
+      } else {
+        before.links.next[side]
+      }
+
+    prove onward
+      == if halfway.next[side] == 2 * line {
+        halfway.next[2 * line + 1]
+      } else {
+        halfway.next[side]
+      }
+  }
+}
+
+proof fn erasing_keeps_doors(before: Plan, now: Plan, line: Int, kept: FaceId, absorbed: FaceId) {
+  require before.is_sound(), now.follows(before, line, kept, absorbed)
+  require every side: Side {
+    now.links.has(side) == (before.links.has(side) and side / 2 != line)
+  }
+
+  claim now.all_lead_out()
+
+  prove every face in now.faces {
+    if face != outside { now.has_door(face) }
+  } by {
+    shallower = if face == kept and before.depth(absorbed) < before.depth(kept) {
+      absorbed
+    } else {
+      face
+    }
+
+    prove before.has_door(shallower)
+    door = before.door_of(shallower)
+    starts_are_right(before, door)
+    prove door / 2 != line
+    prove now.links.has(door) and now.links.has(opposite(door))
+    prove now.face(door) == face and now.is_door(door)
+  }
+}

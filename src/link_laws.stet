@@ -64,6 +64,19 @@ pub spec fn after(fan: [Spoke], at: Int) -> Spoke {
   if at + 1 == fan.size { fan[0] } else { fan[at + 1] }
 }
 
+// Whether the line is gone from the junction that `side` arrives at. Only the side that led into it
+// there goes on another way.
+pub spec fn Links.bypasses(self, before: Links, side: Side) -> Bool {
+  before.has(opposite(side))
+    and @starts == before.starts.with_item_at(opposite(side), none)
+    and @next.size == before.next.size
+    and every other, onward in before.next {
+      if @has(opposite(other)) {
+        @next[other] == if onward == opposite(side) { before.next.get(side) else 0 } else { onward }
+      }
+    }
+}
+
 spec fn Links.has_place(self, fan: [Spoke], at: Int) -> Bool {
   require 0 <= at < fan.size
 

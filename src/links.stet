@@ -89,15 +89,8 @@ fn Links.join(edit self, arriving: Side, leaving: Side) {
 // Takes a line out of the fan that `side` arrives at. Returns false if no other line ends there.
 pub fn Links.detach(edit self, side: Side) -> Bool {
   proved require @is_sound() and @has(opposite(side))
-  claim @is_sound() and @starts == (old @starts).with_item_at(opposite(side), none)
+  claim @is_sound() and @bypasses(old self, side)
   claim result == @starts.has((old @starts)[opposite(side)])
-
-  // Only the side that led into this line goes on another way.
-  claim @next.size == old @next.size and every other, onward in old @next {
-    if @has(opposite(other)) {
-      @next[other] == if onward == opposite(side) { (old @next)[side] } else { onward }
-    }
-  }
 
   proof is_alone(self, opposite(side))
   @starts = proof_only(@starts.with_item_at(opposite(side), none))

@@ -28,6 +28,10 @@ pub spec fn Regions.doubled_area(self, face: FaceId) -> Int {
 
 pub fn Regions.new(spokes: [Spoke], nesting: Nesting) -> Regions {
   claim result.face_of == nesting.face_of
+  claim every face: FaceId {
+    result.by_face.has(face) == (0 <= face <= nesting.bounded_count)
+  }
+
   claim every side in 0..nesting.face_of.size { result.has_side(side) }
 
   var by_face = Map<FaceId, Region>()
