@@ -14,7 +14,7 @@ import ./src/geometry { meet_only_at_ends }
 import ./src/junctions { Spoke, left_side, line_of, opposite, right_side, sorted_spokes }
 import ./src/links { Links }
 import ./src/nesting
-import ./src/regions { Regions }
+import ./src/regions { Regions, share_of }
 import ./src/rings
 import ./src/sweep
 
@@ -136,6 +136,15 @@ pub fn assemble(take segments: List<Segment>) -> Drawing fails Flaw {
     }
   }
 
+  // A face's area is what its lines enclose.
+  claim if succeeds {
+    every face: FaceId {
+      if result.has_face(face) {
+        result.doubled_area(face) == (old segments).sum(line => result.swept_by(line, face))
+      }
+    }
+  }
+
   line_by_label = index_labels(segments)
   spokes = sorted_spokes(segments)
   below = sweep.sides_below(spokes) catch e {
@@ -176,6 +185,7 @@ pub fn assemble(take segments: List<Segment>) -> Drawing fails Flaw {
   }
 
   proof pieces_are_nested(drawing, spokes, junctions.fans_of(spokes), below)
+  proof areas_are_enclosed(drawing, spokes)
   drawing
 }
 
@@ -274,6 +284,8 @@ pub fn Drawing.faces(self) -> List<Face> {
 pub fn Drawing.face(self, id: FaceId) -> Face? {
   claim (result is not none) == @has_face(id)
   claim if result is some(face) { face.id == id and face.area == @area(id) }
+
+  claim if result is some(face) { face.holes.sorted((a, b) => a.corners < b.corners) }
 
   // Its loose lines and its neighbors are just those that `sides` gives.
   claim if result is some(face) {
@@ -506,6 +518,14 @@ pub spec fn Drawing.is_nested_at(self, lines: [Segment], corner: Point) -> Bool 
         }
       }
   }
+}
+
+// A line's term in the shoelace formula for a face. It counts forward if the face is on its left,
+// and backward if it's on its right.
+pub spec fn Drawing.swept_by(self, line: Segment, face: FaceId) -> Int {
+  sides = @sides(line.label) else return 0
+  swept = geometry.signed_area(Point { x: 0, y: 0 }, line.from, line.to)
+  (if sides.left == face { swept } else { 0 }) - (if sides.right == face { swept } else { 0 })
 }
 
 pub spec fn Drawing.face_over(self, line: Segment) -> FaceId? {

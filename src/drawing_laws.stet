@@ -340,3 +340,28 @@ proof fn spoke_has_faces(drawing: Drawing, spoke: Spoke) {
 
   prove drawing.line_by_label.get(line.label) == spoke.side / 2
 }
+
+proof fn areas_are_enclosed(drawing: Drawing, spokes: [Spoke]) {
+  spec (segments, face_of) = (drawing.segments, drawing.regions.face_of)
+
+  require junctions.are_spokes_of(spokes, segments)
+  require every segment in segments { drawing.line_by_label.has(segment.label) }
+
+  claim every face: FaceId {
+    spokes.sum(spoke => share_of(spoke, face_of, face))
+      == segments.sum(line => drawing.swept_by(line, face))
+  }
+
+  prove every at, line in segments { drawing.line_by_label.get(line.label) == at }
+  prove every face: FaceId {
+    spokes.sum(spoke => share_of(spoke, face_of, face))
+      == segments.sum(line => drawing.swept_by(line, face))
+  } by {
+    junctions.sum_by_lines(
+      spokes,
+      segments,
+      spoke => share_of(spoke, face_of, face),
+      line => drawing.swept_by(line, face),
+    )
+  }
+}

@@ -176,3 +176,52 @@ proof fn runs_are_fans(spokes: [Spoke]) {
     prove every fan in fans[1..] { is_fan(fan, spokes) and spokes[0].from < fan[0].from }
   }
 }
+
+// A sum over the spokes can be taken a line at a time.
+pub proof fn sum_by_lines(
+  spokes: [Spoke],
+  segments: [Segment],
+  of_spoke: fn(Spoke) -> Int,
+  of_line: fn(Segment) -> Int,
+) {
+  require are_spokes_of(spokes, segments), segments.size <= 1 << 56
+  require every line, segment in segments {
+    spoke = Spoke { from: segment.from, to: segment.to, side: 2 * line }
+    of_line(segment) == of_spoke(spoke) + of_spoke(spoke.twin())
+  }
+
+  claim spokes.sum(of_spoke) == segments.sum(of_line)
+
+  prove every count in 0..segments.size + 1 {
+    spokes.sum(spoke => if spoke.side < 2 * count { of_spoke(spoke) } else { 0 })
+      == segments[..count].sum(of_line)
+  } by {
+    if count > 0 {
+      one_more_side(spokes, segments, of_spoke, 2 * count - 2)
+      one_more_side(spokes, segments, of_spoke, 2 * count - 1)
+    }
+  }
+}
+
+proof fn one_more_side(
+  spokes: [Spoke],
+  segments: [Segment],
+  of_spoke: fn(Spoke) -> Int,
+  side: Side,
+) {
+  require are_spokes_of(spokes, segments), 0 <= side < spokes.size, segments.size <= 1 << 56
+
+  spec added = Spoke { from: start_of(segments, side), to: end_of(segments, side), side }
+  claim spokes.sum(spoke => if spoke.side < side + 1 { of_spoke(spoke) } else { 0 })
+    == spokes.sum(spoke => if spoke.side < side { of_spoke(spoke) } else { 0 }) + of_spoke(added)
+
+  prove spokes.has(added)
+  if spokes.find(added) is some(at) {
+    sum_differs_at(
+      spokes,
+      at,
+      spoke => if spoke.side < side + 1 { of_spoke(spoke) } else { 0 },
+      spoke => if spoke.side < side { of_spoke(spoke) } else { 0 },
+    )
+  }
+}

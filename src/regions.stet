@@ -26,7 +26,20 @@ pub spec fn Regions.doubled_area(self, face: FaceId) -> Int {
   if @by_face.get(face) is some(region) { region.doubled_area.value() } else { 0 }
 }
 
+// What a spoke adds to a face's doubled area.
+pub spec fn share_of(spoke: Spoke, face_of: [FaceId], face: FaceId) -> Int {
+  if face_of.get(spoke.side) == face {
+    spoke.from.x * spoke.to.y - spoke.from.y * spoke.to.x
+  } else {
+    0
+  }
+}
+
 pub fn Regions.new(spokes: [Spoke], nesting: Nesting) -> Regions {
+  claim every face in 0..=nesting.bounded_count {
+    result.doubled_area(face) == spokes.sum(spoke => share_of(spoke, nesting.face_of, face))
+  }
+
   claim result.face_of == nesting.face_of
   claim every face: FaceId {
     result.by_face.has(face) == (0 <= face <= nesting.bounded_count)
@@ -40,7 +53,12 @@ pub fn Regions.new(spokes: [Spoke], nesting: Nesting) -> Regions {
   }
 
   for side, face in nesting.face_of { by_face[face].sides.add(side) }
-  for spoke in spokes {
+  for at, spoke in spokes {
+    invariant every face, region in by_face {
+      region.doubled_area.value()
+        == spokes[..at].sum(earlier => share_of(earlier, nesting.face_of, face))
+    }
+
     edit region = by_face[nesting.face_of[spoke.side]]
     region.doubled_area =
       region.doubled_area.add(big.Integer.from_i128(cross(spoke.from, spoke.to)))
