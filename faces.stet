@@ -203,7 +203,6 @@ fn index_labels(segments: [Segment]) -> Map<Text, Int> fails Flaw {
 
   var line_by_label = Map<Text, Int>()
   for line, segment in segments {
-    invariant line_by_label.size == line and are_well_formed(segments[..line])
     invariant every i in 0..line { line_by_label.has(segments[i].label) }
     invariant every label, at in line_by_label { 0 <= at < line and segments[at].label == label }
 
@@ -277,7 +276,9 @@ pub fn Drawing.faces(self) -> List<Face> {
 
   claim every at in 1..result.size { result[at - 1].id < result[at].id }
 
-  @regions.by_face.keys().sorted().map(id => @face(id) else panic("each key is a face"))
+  ids = @regions.by_face.keys().sorted()
+  prove every at in 1..ids.size { ids[at - 1] < ids[at] }  // A Map's keys all differ.
+  ids.map(id => @face(id) else panic("each key is a face"))
 }
 
 // Returns none for a face that isn't there. The time depends only on the size of this face.
@@ -341,9 +342,6 @@ fn Drawing.borders(self, id: FaceId, sides: [Int]) -> (Map<FaceId, List<Text>>, 
   var shared = Map<FaceId, List<Text>>(), loose_lines = List<Text>()
   for at, side in sides {
     invariant every label in loose_lines { @beyond(id, label) == id }
-    invariant every other, lines in shared {
-      other != id and lines.size > 0 and every label in lines { @beyond(id, label) == other }
-    }
 
     invariant every i in 0..at {
       (label, other) = (@segments[sides[i] / 2].label, @regions.face_of[opposite(sides[i])])

@@ -87,13 +87,11 @@ fn tidy<T: Plain>(edit blocks: List<List<T>>, at: Int, block_size: BlockSize) {
   claim every block in blocks { block.size > 0 }
   claim identical(joined(blocks), joined(old blocks))
 
-  proof split_at_block(blocks, at)
   if blocks[at].is_empty() {
     _ = blocks.remove(at)
   } else if blocks[at].size > 2 * block_size {
     pieces = blocks[at].chunks(block_size).map(piece => copy piece)
     prove identical(pieces, blocks[at].chunks(block_size).remaining())
-    prove identical(joined(pieces), blocks[at])
     blocks.replace_range(at, at + 1, pieces)
   }
 }

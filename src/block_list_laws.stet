@@ -13,8 +13,6 @@ proof fn count_of_partition<T: Exact>(items: [T], passes: fn(T) -> Bool, at: Int
   require items.is_partitioned(passes), 0 <= at <= items.size
   require at == 0 or passes(items[at - 1]), at == items.size or not passes(items[at])
   claim items.count(passes) == at
-
-  prove items[..at].count(passes) == at and items[at..].count(passes) == 0
 }
 
 proof fn first_of_rest<T: Exact>(blocks: [List<T>], at: Int) {
@@ -24,8 +22,6 @@ proof fn first_of_rest<T: Exact>(blocks: [List<T>], at: Int) {
   } else {
     joined(blocks[at..]).size > 0 and identical(joined(blocks[at..])[0], blocks[at][0])
   }
-
-  if at < blocks.size { split_at_block(blocks[at..], 0) }
 }
 
 // Searching the blocks' first items, and then one block, finds the same place as searching them
@@ -41,10 +37,6 @@ proof fn search_is_right<T: Exact>(blocks: [List<T>], passes: fn(T) -> Bool, at:
   claim start > 0 or at == 0
 
   (all, skipped) = (joined(blocks), joined(blocks[..at]).size)
-  split_at_block(blocks, at)
   first_of_rest(blocks, at + 1)
-  prove every i, item in blocks[at] { identical(item, all[skipped + i]) }
-  prove start == 0 or passes(blocks[at][0])
-  prove at + 1 == blocks.size or identical(all[skipped + blocks[at].size], blocks[at + 1][0])
   count_of_partition(all, passes, skipped + start)
 }

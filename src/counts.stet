@@ -172,7 +172,6 @@ pub proof fn a_line_joins_once(lines: [Segment]) {
   if lines.last() is some(line) {
     a_line_joins_once(lines[..lines.size - 1])
     one_more_line(lines[..lines.size - 1], line)
-    prove lines[..lines.size - 1] + [line] == lines
   }
 }
 
@@ -183,6 +182,5 @@ pub proof fn joins_after_erasing(rest: [Segment], lines: [Segment], gone: Segmen
   one_more_line(rest, gone)
   ends_are_connected(lines)
   ends_are_connected(rest + [gone])
-  prove every line in lines { (rest + [gone]).has(line) }
   same_pieces(lines, rest + [gone])
 }

@@ -129,12 +129,6 @@ proof fn erasing_keeps_plan(
 proof fn links_have_junction(lines: [Segment], segments: [Segment], links: Links, point: Point) {
   require are_linked(lines, segments, links)
   claim links.starts.has(point) == counts.is_junction(lines, point)
-
-  prove every side, start in links.starts {
-    if start == point {
-      lines.has(segments[side / 2]) and start == junctions.start_of(segments, side)
-    }
-  }
 }
 
 proof fn all_are_linked(segments: [Segment], spokes: [Spoke], links: Links) {
@@ -164,9 +158,7 @@ proof fn a_fan_for_each_junction(segments: [Segment], spokes: [Spoke], fans: [[S
       and segment.to == junctions.start_of(segments, 2 * at + 1)
   }
 
-  prove every fan in fans { counts.is_junction(segments, fan[0].from) } by {
-    prove spokes.has(fan[0]) and fan[0].is_of(segments)
-  }
+  prove every fan in fans { counts.is_junction(segments, fan[0].from) }
 
   counts.same_size(
     counts.junctions_of(segments),
@@ -200,10 +192,7 @@ proof fn erasing_keeps_links(
       + Int(halfway.has(segments[line].to))
       + Int(now.starts.has(segments[line].from))
 
-  prove are_linked(rest, segments, now)
-  links_have_junction(rest, segments, now, segments[line].from)
   links_have_junction(rest, segments, now, segments[line].to)
-  prove halfway.has(segments[line].to) == now.starts.has(segments[line].to)
   counts.junctions_after_erasing(rest, lines, segments[line])
 }
 
@@ -242,13 +231,6 @@ proof fn one_line_goes(
 
   spec (lines, rest) = (remaining(segments, before), remaining(segments, now))
   claim counts.lacks_just(rest, lines, segments[line]) and rest.size == lines.size - 1
-
-  count_differs_at(
-    segments,
-    line,
-    segment => before.has(segment.label),
-    segment => now.has(segment.label),
-  )
 }
 
 // What `nest` claims of spokes holds of the segments as they were given.
@@ -293,25 +275,20 @@ proof fn piece_is_nested(drawing: Drawing, spokes: [Spoke], fan: [Spoke], floor:
   prove fan[0].is_of(segments)
   lowest = segments[fan[0].side / 2]
   counts.ends_are_connected(segments)
-  prove counts.are_connected(segments, lowest.from, lowest.to)
-  prove corner < fan[0].to
   spoke_has_faces(drawing, fan[0])
   prove every at, line in segments {
     if line.lesser_end() == corner { not line.is_under(lowest) }
   } by {
     junctions.has_forward_spoke(spokes, segments, at)
     prove fan.has(junctions.forward_spoke(segments, at))
-    prove not junctions.precedes(junctions.forward_spoke(segments, at), fan[0])
   }
 
   if floor is some(side) {
     if spokes.first_where(
       spoke => sweep.is_highest_under(spoke, corner, spokes) and spoke.side == side
     ) is some(found) {
-      prove found.is_of(segments)
       spoke_has_faces(drawing, found)
       highest = segments[side / 2]
-      prove highest.passes_under(corner)
       prove every at, line in segments {
         if line.passes_under(corner) { line == highest or line.is_under(highest) }
       } by {
@@ -337,8 +314,6 @@ proof fn spoke_has_faces(drawing: Drawing, spoke: Spoke) {
   claim line.lesser_end() == spoke.from and line.greater_end() == spoke.to
   claim drawing.face_over(line) == drawing.regions.face_of.get(spoke.side)
   claim drawing.face_under(line) == drawing.regions.face_of.get(opposite(spoke.side))
-
-  prove drawing.line_by_label.get(line.label) == spoke.side / 2
 }
 
 proof fn areas_are_enclosed(drawing: Drawing, spokes: [Spoke]) {

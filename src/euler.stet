@@ -93,10 +93,6 @@ proof fn side_is_linked(plan: Plan, side: Side) {
   claim plan.links.has(plan.links.next[side]) and plan.links.previous[plan.links.next[side]] == side
   claim start_of(plan.segments, plan.links.next[side]) == end_of(plan.segments, side)
   claim plan.face(plan.links.next[side]) == plan.face(side)
-
-  starts_are_right(plan, side)
-  leads_on(plan.links, side)
-  starts_are_right(plan, plan.links.next[side])
 }
 
 proof fn starts_are_right(plan: Plan, side: Side) {
@@ -104,8 +100,6 @@ proof fn starts_are_right(plan: Plan, side: Side) {
   claim plan.links.is_sound() and plan.links.starts.size == 2 * plan.segments.size
   claim plan.lines.has(plan.line(side)) and plan.links.starts[side] == start_of(plan.segments, side)
   claim plan.links.starts.get(opposite(side)) == some(some(end_of(plan.segments, side)))
-
-  prove plan.lines.has(plan.segments[side / 2])
 }
 
 // A face's sides leave each piece of `walls` as often as they arrive at it. So if one of them spans
@@ -127,7 +121,6 @@ proof fn comes_back(plan: Plan, walls: [Segment], side: Side) {
   })
 
   side_is_linked(plan, side)
-  prove arriving.has(side)
   prove every each in arriving {
     plan.links.next.get(each) is some(onward)
       and plan.links.has(onward)
@@ -137,7 +130,6 @@ proof fn comes_back(plan: Plan, walls: [Segment], side: Side) {
       and least_connected(walls, start_of(plan.segments, onward)) == piece
   } by {
     side_is_linked(plan, each)
-    side_is_linked(plan, plan.links.next[each])
   }
 
   if arriving.first_where(each => not arriving.has(plan.links.next.get(each) else 0))
@@ -145,15 +137,11 @@ proof fn comes_back(plan: Plan, walls: [Segment], side: Side) {
     other = plan.links.next[each]
     prove 0 <= other < plan.face_of.size and range_list(0, plan.face_of.size)[other] == other
     prove least_connected(walls, end_of(plan.segments, other)) != piece
-    prove other != side
-      and plan.links.has(other)
-      and plan.face(other) == plan.face(side)
-      and plan.spans(walls, other)
   } else {
     // Every arrival would follow another, but `side` comes from elsewhere.
     prove arriving.all_distinct(each => each)
     pigeonhole(arriving, each => plan.links.next.get(each) else 0, arriving)
-    prove false
+    prove false  // So this case can't arise.
   }
 }
 
@@ -168,12 +156,8 @@ pub proof fn is_no_bridge(plan: Plan, rest: [Segment], line: Int) {
   counts.ends_are_connected(rest)
   prove every side in 0..plan.face_of.size {
     if plan.links.has(side) and side / 2 != line { not plan.spans(rest, side) }
-  } by {
-    side_is_linked(plan, side)
-    prove rest.has(plan.segments[side / 2])
   }
 
-  prove plan.links.has(2 * line)
   if plan.spans(rest, 2 * line) { comes_back(plan, rest, 2 * line) }
 }
 
@@ -204,13 +188,9 @@ proof fn walls_go_round(plan: Plan, doors: [Side], door: Side) {
     } by {
       side_is_linked(plan, other)
       if doors.first_where(each => plan.line(each) == plan.line(other)) is some(deeper) {
-        side_is_linked(plan, deeper)
-        prove deeper / 2 == other / 2
+        // A face has only one door, so this one is seen from the far side.
         prove deeper == opposite(other)
-        prove plan.depth(plan.face(door)) < plan.depth(plan.face(deeper)) < plan.depths.size
         walls_go_round(plan, doors, deeper)
-      } else {
-        prove walls.has(plan.line(other))
       }
     }
   }
@@ -262,12 +242,8 @@ pub proof fn each_face_takes_a_line(plan: Plan) {
   claim join_count(plan.lines) <= plan.lines.size - (plan.faces.size - 1)
 
   bounded = plan.faces.filter(face => face != outside)
-  prove bounded.size >= plan.faces.size - 1 by {
-    pigeonhole(plan.faces, face => face, bounded + [outside])
-  }
+  prove bounded.size >= plan.faces.size - 1
 
-  prove bounded.all_distinct(face => face)
-  prove every face in bounded { plan.has_door(face) }
   doors_join_nothing(plan, bounded.map(face => plan.door_of(face)))
 }
 
@@ -324,10 +300,6 @@ pub proof fn erasing_keeps_euler(
   require halfway.bypasses(before.links, 2 * line), now.links.bypasses(halfway, 2 * line + 1)
   claim now.is_sound() and now.obeys_euler()
 
-  prove every side: Side {
-    now.links.has(side) == (before.links.has(side) and side / 2 != line)
-  }
-
   erasing_keeps_loops(before, halfway, now, line, kept, absorbed)
   erasing_keeps_doors(before, now, line, kept, absorbed)
   counts.joins_after_erasing(now.lines, before.lines, before.segments[line])
@@ -351,30 +323,11 @@ proof fn erasing_keeps_loops(
   require halfway.bypasses(before.links, 2 * line), now.links.bypasses(halfway, 2 * line + 1)
   claim now.loops_keep_faces()
 
-  side_is_linked(before, 2 * line)
-  side_is_linked(before, 2 * line + 1)
   prove every side, onward in now.links.next {
     if now.links.has(side) { now.face(onward) == now.face(side) }
   } by {
     starts_are_right(now, side)
     leads_on(now.links, side)
-    side_is_linked(before, side)
-    prove halfway.has(opposite(side)) and halfway.has(2 * line)
-    prove halfway.next[2 * line + 1] == before.links.next[2 * line + 1]
-      or halfway.next[2 * line + 1] == before.links.next[2 * line]
-    prove halfway.next[side]
-      == if before.links.next[side] == 2 * line + 1 {
-        before.links.next[2 * line]
-      } else {
-        before.links.next[side]
-      }
-
-    prove onward
-      == if halfway.next[side] == 2 * line {
-        halfway.next[2 * line + 1]
-      } else {
-        halfway.next[side]
-      }
   }
 }
 

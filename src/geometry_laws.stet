@@ -55,10 +55,6 @@ pub spec fn meet_only_at_ends(segments: [Segment]) -> Bool {
   }
 }
 
-pub proof fn clash_is_not_apart(kind: Clash, a: Point, b: Point, c: Point, d: Point) {
-  claim not (is_clash(kind, a, b, c, d) and are_apart(a, b, c, d))
-}
-
 pub proof fn clash_is_exact(a: Point, b: Point, c: Point, d: Point) {
   require a < b, c < d
   claim (clash(a, b, c, d) is none) == are_apart(a, b, c, d)
@@ -82,12 +78,6 @@ pub proof fn either_order(a: Point, b: Point, c: Point, d: Point) {
   }
 
   prove every at: Fractions { meet_at(a, b, c, d, at) == meet_at(c, d, a, b, at.swapped()) }
-
-  prove every kind: Clash {
-    every at: Fractions {
-      if clash_at(kind, a, b, c, d, at) { clash_at(kind, c, d, a, b, at.swapped()) }
-    }
-  }
 }
 
 // Nor which way the first one points.
@@ -98,12 +88,6 @@ proof fn either_way(a: Point, b: Point, c: Point, d: Point) {
   }
 
   prove every at: Fractions { meet_at(a, b, c, d, at) == meet_at(b, a, c, d, at.flipped()) }
-
-  prove every kind: Clash {
-    every at: Fractions {
-      if clash_at(kind, a, b, c, d, at) { clash_at(kind, b, a, c, d, at.flipped()) }
-    }
-  }
 }
 
 // So it doesn't matter which way either one points.
@@ -154,7 +138,6 @@ proof fn passes_through(a: Point, b: Point, c: Point, d: Point, at: Fractions) {
   claim if 0 < at.second < at.whole { a < d and c < b }
 
   lies_between(a.x, b.x, at.first, at.whole)
-  lies_between(a.y, b.y, at.first, at.whole)
   lies_between(c.x, d.x, at.second, at.whole)  // The same point is between c and d too.
   lies_between(c.y, d.y, at.second, at.whole)  // Its y only matters if a segment is upright.
 }
@@ -232,25 +215,8 @@ proof fn overlap_is_real(a: Point, b: Point, c: Point, d: Point) {
   claim clash_at(:overlapping, a, b, c, d, place_of_clash(a, b, c, d))
 
   if a.x == b.x {
-    prove c.x == a.x and d.x == a.x
     middle_is_shared(a.y, b.y, c.y, d.y)
   } else {
-    prove c.x < d.x
-    prove a.x < d.x and c.x < b.x
     middle_is_shared(a.x, b.x, c.x, d.x)
-    level_on_one_line(a, b, c, d, middle_of(a.x, b.x, c.x, d.x))
   }
-}
-
-// Two places on one sloping line are the same if they have the same x.
-proof fn level_on_one_line(a: Point, b: Point, c: Point, d: Point, at: Fractions) {
-  require a.x < b.x, signed_area(a, b, c) == 0, signed_area(a, b, d) == 0
-  require a.x * at.whole + (b.x - a.x) * at.first == c.x * at.whole + (d.x - c.x) * at.second
-  claim a.y * at.whole + (b.y - a.y) * at.first == c.y * at.whole + (d.y - c.y) * at.second
-
-  spec across = c.x * at.whole + (d.x - c.x) * at.second - a.x * at.whole - (b.x - a.x) * at.first
-  spec up = c.y * at.whole + (d.y - c.y) * at.second - a.y * at.whole - (b.y - a.y) * at.first
-  prove (b.x - a.x) * up - (b.y - a.y) * across
-    == (at.whole - at.second) * signed_area(a, b, c) + at.second * signed_area(a, b, d)
-  prove (b.x - a.x) * up == 0
 }

@@ -63,8 +63,6 @@ pub proof fn has_forward_spoke(spokes: [Spoke], segments: [Segment], line: Int) 
 
   spec spoke = forward_spoke(segments, line)
   claim spokes.has(spoke) and spoke.from < spoke.to
-
-  prove spoke.from == start_of(segments, spoke.side) and spoke.to == end_of(segments, spoke.side)
 }
 
 // The same line, seen from its other end.
@@ -121,9 +119,6 @@ proof fn precedes_is_an_order(a: Spoke, b: Spoke, c: Spoke) {
   claim not (precedes(a, b) and precedes(b, a))
   claim if precedes(a, c) { precedes(a, b) or precedes(b, c) }
 
-  geometry.turn_back(a.from, a.to, b.to)
-  geometry.turn_back(a.from, b.to, c.to)
-  geometry.turn_back(a.from, a.to, c.to)
   if (a.from < a.to) == (a.from < b.to)
       and (a.from < a.to) == (a.from < c.to)
       and a.from == b.from
@@ -153,8 +148,6 @@ proof fn sorting_keeps_spokes(spokes: [Spoke], unsorted: [Spoke], segments: [Seg
   require every side, spoke in unsorted { spoke.side == side and spoke.is_of(segments) }
   claim are_spokes_of(spokes, segments) and are_paired(spokes)
 
-  permutation_distinct(spokes, unsorted, spoke => spoke.side)
-  prove every side in 0..spokes.size { spokes.has(unsorted[side]) }
   prove every spoke in spokes { spoke.twin() == unsorted[opposite(spoke.side)] }
 }
 

@@ -31,9 +31,6 @@ pub fn sorted_spokes(segments: [Segment]) -> List<Spoke> {
   var spokes = List<Spoke>()
   spokes.reserve(2 * segments.size)
   for line, segment in segments {
-    invariant spokes.size == 2 * line
-    invariant every side, spoke in spokes { spoke.side == side and spoke.is_of(segments) }
-
     spokes.push(Spoke { from: segment.from, to: segment.to, side: left_side(line) })
     spokes.push(Spoke { from: segment.to, to: segment.from, side: right_side(line) })
   }

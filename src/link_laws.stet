@@ -119,13 +119,6 @@ proof fn attaching_is_sound(before: Links, now: Links, fan: [Spoke]) {
       and now.has_place(fan, if at + 1 == fan.size { 0 } else { at + 1 })
   }
 
-  prove every side in 0..now.starts.size {
-    if before.has(side) { now.is_joined_up(side) }
-  } by {
-    prove before.is_joined_up(side)
-    prove before.has(before.next[opposite(side)]) and before.has(opposite(before.previous[side]))
-  }
-
   prove now.are_joined_up()
   prove every at in 0..fan.size {
     every other in 0..fan.size {
@@ -135,38 +128,6 @@ proof fn attaching_is_sound(before: Links, now: Links, fan: [Spoke]) {
     prove now.has_place(fan, at)
       and now.has_place(fan, other)
       and now.has_place(fan, if at == 0 { fan.size - 1 } else { at - 1 })
-  }
-
-  prove every side in 0..now.starts.size {
-    every other in 0..now.starts.size {
-      if before.has(side) and other != side and now.starts[other] == now.starts[side] {
-        now.passes_by(side, other)
-      }
-    }
-  } by {
-    prove before.is_joined_up(side)
-    prove before.starts[other] == before.starts[side] and before.passes_by(side, other)
-  }
-}
-
-// A spoke comes after itself just if it's the only one at its junction.
-proof fn is_alone(links: Links, side: Side) {
-  require links.is_sound(), links.has(side)
-  claim (links.next[opposite(side)] != side)
-    == links.starts.with_item_at(side, none).has(links.starts[side])
-  claim every other in 0..links.next.size {
-    if links.has(opposite(other)) {
-      (links.next[other] == side) == (other == links.previous[side])
-    }
-  }
-
-  prove links.is_joined_up(side)
-  prove every other in 0..links.next.size {
-    if links.has(opposite(other)) {
-      (links.next[other] == side) == (other == links.previous[side])
-    }
-  } by {
-    prove links.is_joined_up(opposite(other))
   }
 }
 
@@ -187,12 +148,8 @@ proof fn detaching_is_sound(before: Links, now: Links, gone: Side) {
 
   claim now.is_sound()
 
-  prove before.is_joined_up(gone)
-  prove before.is_joined_up(leaving) and before.is_joined_up(opposite(arriving))
   prove every side in 0..now.starts.size {
     if now.has(side) { now.is_joined_up(side) }
-  } by {
-    prove before.is_joined_up(side)
   }
 
   prove every side in 0..now.starts.size {
@@ -200,14 +157,6 @@ proof fn detaching_is_sound(before: Links, now: Links, gone: Side) {
       if now.has(side) and other != side and now.starts[other] == now.starts[side] {
         now.passes_by(side, other)
       }
-    }
-  } by {
-    prove before.is_joined_up(side) and before.passes_by(side, other)
-    if opposite(side) == arriving {
-      prove before.passes_by(gone, other)
-        and before.passes_by(gone, side)
-        and before.passes_by(side, gone)
-      prove before.passes_by(other, gone) and before.passes_by(other, side)
     }
   }
 }
@@ -218,6 +167,4 @@ pub proof fn leads_on(links: Links, side: Side) {
   claim 0 <= side < links.next.size and links.has(links.next[side])
   claim links.starts[links.next[side]] == links.starts[opposite(side)]
     and links.previous[links.next[side]] == side
-
-  prove links.is_joined_up(opposite(side))
 }

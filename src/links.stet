@@ -66,7 +66,6 @@ fn Links.attach(edit self, fan: [Spoke]) {
   claim @differs_only_at(old self, fan)
 
   for at, spoke in fan {
-    invariant @differs_only_at(old self, fan)
     invariant @next.size == old @next.size
       and @previous.size == @next.size
       and @starts.size == @next.size
@@ -92,12 +91,8 @@ pub fn Links.detach(edit self, side: Side) -> Bool {
   claim @is_sound() and @bypasses(old self, side)
   claim result == @starts.has((old @starts)[opposite(side)])
 
-  proof is_alone(self, opposite(side))
   @starts = proof_only(@starts.with_item_at(opposite(side), none))
-  if @next[side] == opposite(side) {
-    proof detaching_is_sound(old self, self, opposite(side))
-    return false
-  }
+  if @next[side] == opposite(side) { return false }
 
   @join(@previous[opposite(side)], @next[side])
   proof detaching_is_sound(old self, self, opposite(side))

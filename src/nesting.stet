@@ -130,18 +130,9 @@ fn give_face(
         and piece_of(segments, side) == piece_of(segments, start))
   }
 
-  spec before = face_of
   links.walk(start, side => {
-    invariant face_of.size == before.size and 0 <= side < before.size and before[side] is none
-    invariant piece_of(segments, side) == piece_of(segments, start)
     invariant side == start
       or (face_of[start] == face and face_of.get(links.previous[side]) == some(some(face)))
-    invariant every each, was in before {
-      face_of[each] == was
-        or (was is none
-          and face_of[each] == face
-          and piece_of(segments, each) == piece_of(segments, start))
-    }
 
     invariant every each, onward in links.next {
       face_of[onward] == face_of[each]

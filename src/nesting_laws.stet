@@ -56,7 +56,6 @@ proof fn loops_stay_in_pieces(spokes: [Spoke], links: Links, segments: [Segment]
       and piece_of(segments, onward) == piece_of(segments, side)
   } by {
     leads_on(links, side)
-    prove counts.are_connected(segments, segments[side / 2].from, segments[side / 2].to)
   }
 }
 
@@ -65,6 +64,4 @@ proof fn one_more_face(before: [FaceId?], now: [FaceId?], face: FaceId, start: S
   require every side, was in before { now[side] == was or (was is none and now[side] == face) }
   require 0 <= start < now.size, now[start] == face, before.get(opposite(start)) is some(some(_))
   claim are_numbered(now, face)
-
-  prove borders_earlier(now, face)
 }

@@ -52,8 +52,21 @@ pub fn Regions.new(spokes: [Spoke], nesting: Nesting) -> Regions {
     by_face[face] = Region { sides: Set(), doubled_area: big.Integer.from_int(0) }
   }
 
-  for side, face in nesting.face_of { by_face[face].sides.add(side) }
+  for side, face in nesting.face_of {
+    // The sides so far are in their faces.
+    invariant every earlier in 0..side {
+      by_face.get(nesting.face_of[earlier]) is some(region) and region.sides.has(earlier)
+    }
+
+    by_face[face].sides.add(side)
+  }
+
   for at, spoke in spokes {
+    // Adding up the areas leaves them there.
+    invariant every side, face in nesting.face_of {
+      by_face.get(face) is some(region) and region.sides.has(side)
+    }
+
     invariant every face, region in by_face {
       region.doubled_area.value()
         == spokes[..at].sum(earlier => share_of(earlier, nesting.face_of, face))

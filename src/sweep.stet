@@ -31,15 +31,16 @@ pub fn sides_below(spokes: [Spoke]) -> List<Side?> fails Clashing {
   var crossed = BlockList<Spoke>.new(), below = List<Side?>()
   fans = fans_of(spokes)
   for at, fan in fans {
+    // It has just the lines that span the next junction, in order, and each is apart from the next.
     invariant is_stacked(crossed.items())
-    invariant at == fans.size or arrives(crossed.items(), fans[at][0].from, spokes)
+      and (at == fans.size or arrives(crossed.items(), fans[at][0].from, spokes))
+
+    // A line that has ended clashes with none that outlasted it.
     invariant every spoke in spokes {
       if spoke.from < spoke.to and (at == fans.size or spoke.to < fans[at][0].from) {
         is_settled(spoke, spokes)
       }
     }
-
-    invariant below.size == at and every i in 0..at { is_floor(below[i], fans[i][0].from, spokes) }
 
     below.push(pass(edit crossed, fan, proof_only(spokes)))
     proof no_end_between(fans, spokes, at)

@@ -90,12 +90,6 @@ proof fn no_end_between(fans: [[Spoke]], spokes: [Spoke], at: Int) {
     (spoke.from <= fans[at][0].from) == (at + 1 == fans.size or spoke.from < fans[at + 1][0].from)
       and (spoke.to <= fans[at][0].from) == (at + 1 == fans.size or spoke.to < fans[at + 1][0].from)
   }
-
-  prove every spoke in spokes {
-    any fan in fans { fan[0].from == spoke.to }
-  } by {
-    junctions.has_twin(spokes, spoke)
-  }
 }
 
 proof fn neighbors_in_order(lower: Spoke, upper: Spoke, junction: Point) {
@@ -139,10 +133,6 @@ proof fn junction_splits(crossed: [Spoke], junction: Point) {
     count_not_over(crossed, junction),
   )
 
-  prove every spoke in crossed {
-    if spoke.to == junction { spoke.height_of(junction) == 0 }
-  }
-
   prove every j in 0..crossed.size {
     every i in 0..j {
       if crossed[j].height_of(junction) >= 0 {
@@ -170,8 +160,6 @@ proof fn none_is_repeated(crossed: [Spoke]) {
   claim every j in 0..crossed.size {
     every i in 0..j { crossed[i] != crossed[j] }
   }
-
-  prove every spoke in crossed { not spoke.is_under(spoke) }
 }
 
 // The lines that end at a junction are the twins of its backward spokes.
@@ -187,7 +175,6 @@ proof fn as_many_end(crossed: [Spoke], fan: [Spoke], spokes: [Spoke], forward: I
   claim is_split(crossed, fan[0].from, start, start + fan.size - forward)
 
   junction_splits(crossed, fan[0].from)
-  none_is_repeated(crossed)
   (ending, backward) = (crossed[start..count_not_over(crossed, fan[0].from)], fan[forward..])
   prove every spoke in ending { backward.has(spoke.twin()) } by {
     junctions.has_twin(spokes, spoke)
@@ -211,11 +198,6 @@ proof fn spread_out(starting: [Spoke], junction: Point, i: Int, j: Int) {
 
   (low, middle, high) = (starting[i].to, starting[j - 1].to, starting[j].to)
   geometry.clash_is_exact(junction, middle, junction, high)
-  geometry.turn_back(junction, middle, high)
-  geometry.turn_back(junction, low, middle)
-  geometry.turn_back(junction, low, high)
-  prove geometry.signed_area(junction, middle, high) > 0
-  prove geometry.signed_area(junction, low, middle) >= 0
   geometry.no_full_circle(junction, low, middle, high)
 }
 
@@ -238,19 +220,10 @@ proof fn stays_stacked(was: [Spoke], starting: [Spoke], junction: Point, start: 
     geometry.begins_partway(junction, starting[starting.size - 1].to, was[stop].from, was[stop].to)
   }
 
-  prove every i in stop..was.size { was[i].height_of(junction) < 0 }
   prove every j in 0..starting.size {
     every i in 0..j { starting[i].is_under(starting[j]) }
   } by {
     spread_out(starting, junction, i, j)
-  }
-
-  prove every i in 0..start {
-    every spoke in starting { was[i].is_under(spoke) }
-  }
-
-  prove every i in stop..was.size {
-    every spoke in starting { spoke.is_under(was[i]) }
   }
 }
 
@@ -286,9 +259,7 @@ proof fn ends_apart(was: [Spoke], junction: Point, start: Int, stop: Int, i: Int
   (spoke, other) = (was[i], was[j])
   if i < j {
     prove spoke.is_under(other)
-    geometry.order_is_kept(spoke.from, spoke.to, other.from, other.to)
   } else {
-    prove other.is_under(spoke)
     geometry.order_is_kept(other.from, other.to, spoke.from, spoke.to)
     geometry.either_order(spoke.from, spoke.to, other.from, other.to)
   }
@@ -315,8 +286,6 @@ proof fn ends_are_settled(was: [Spoke], spokes: [Spoke], junction: Point, start:
   } by {
     geometry.one_after_another(was[i].from, was[i].to, other.from, other.to)
   }
-
-  prove every i in start..stop { is_settled(was[i], spokes) }
 }
 
 proof fn finds_floor(was: [Spoke], spokes: [Spoke], junction: Point, start: Int, stop: Int) {
@@ -338,13 +307,10 @@ pub proof fn clash_is_real(found: Clashing, spokes: [Spoke], segments: [Segment]
   claim segments[found.first].clashes_with(segments[found.second], found.kind)
   claim not geometry.meet_only_at_ends(segments)
 
-  prove 0 <= found.first < found.second < segments.size
-
   (first, second) = (segments[found.first], segments[found.second])
   geometry.however_drawn(first.from, first.to, second.from, second.to)
   geometry.however_drawn(second.from, second.to, first.from, first.to)
   geometry.either_order(second.from, second.to, first.from, first.to)
-  geometry.clash_is_not_apart(found.kind, first.from, first.to, second.from, second.to)
 }
 
 pub proof fn all_are_apart(spokes: [Spoke], segments: [Segment]) {
@@ -365,7 +331,6 @@ pub proof fn all_are_apart(spokes: [Spoke], segments: [Segment]) {
     junctions.has_forward_spoke(spokes, segments, j)
     prove is_settled(a, spokes) and is_settled(b, spokes)
     geometry.either_order(a.from, a.to, b.from, b.to)
-    prove a.is_apart_from(b)
     geometry.however_drawn(segments[i].from, segments[i].to, later.from, later.to)
   }
 }

@@ -9,12 +9,6 @@ proof fn easting_keeps_order(a: Point, b: Point) {
   claim (a == b) == (easting(a) == easting(b))
 }
 
-// Three products that add up to nothing can't all lean the same way.
-proof fn must_cancel(a: Int, x: Int, b: Int, y: Int, c: Int, z: Int) {
-  require a * x + b * y + c * z == 0, x > 0, y > 0, z > 0
-  claim (a > 0 or b > 0 or c > 0) == (a < 0 or b < 0 or c < 0)
-}
-
 // Three directions from one point can't turn the same way all round, if they're all forward or all
 // backward.
 pub proof fn no_full_circle(from: Point, a: Point, b: Point, c: Point) {
@@ -29,15 +23,6 @@ pub proof fn no_full_circle(from: Point, a: Point, b: Point, c: Point) {
   easting_keeps_order(from, c)
   (x, y, z) = (easting(c) - easting(from), easting(a) - easting(from), easting(b) - easting(from))
   prove turns[0] * x + turns[1] * y + turns[2] * z == 0
-  if from < a {
-    must_cancel(turns[0], x, turns[1], y, turns[2], z)
-  } else {
-    must_cancel(turns[0], -x, turns[1], -y, turns[2], -z)
-  }
-}
-
-pub proof fn turn_back(a: Point, b: Point, c: Point) {
-  claim signed_area(a, c, b) == -signed_area(a, b, c)
 }
 
 // The rest is about two segments, from a to b and from c to d, each with its lesser end first.
@@ -82,7 +67,6 @@ pub proof fn order_is_kept(a: Point, b: Point, c: Point, d: Point) {
 
   clash_is_exact(a, b, c, d)
   turns_balance(a, b, c, d)
-  turns_balance(c, d, a, b)
 }
 
 // Which side of one segment the other's ends are on limits which side of that its own ends are on.
@@ -93,14 +77,12 @@ proof fn turns_balance(a: Point, b: Point, c: Point, d: Point) {
   claim cancel(weighted(to_c, a, d), weighted(to_d, c, a), signed_area(c, d, a))
   claim cancel(weighted(to_c, b, d), weighted(to_d, c, b), signed_area(c, d, b))
 
-  heights_add_up(a, b, c, d, a)
   heights_add_up(a, b, c, d, b)
   keeps_sign(to_c, a, d)
   keeps_sign(to_d, c, a)
   keeps_sign(signed_area(c, d, a), a, b)
   keeps_sign(to_c, b, d)
   keeps_sign(to_d, c, b)
-  keeps_sign(signed_area(c, d, b), a, b)
 }
 
 // A number with the sign of the area times the distance east from one point to the other.
@@ -117,25 +99,12 @@ proof fn keeps_sign(area: Int, from: Point, to: Point) {
   claim (area * (easting(to) - easting(from)) < 0) == (weighted(area, from, to) < 0)
 
   easting_keeps_order(from, to)
-  easting_keeps_order(to, from)
-}
-
-proof fn same_triangle(a: Point, b: Point, c: Point) {
-  spec area = signed_area(a, b, c)
-  claim signed_area(b, c, a) == area and signed_area(c, a, b) == area
-  claim signed_area(b, a, c) == -area
-    and signed_area(a, c, b) == -area
-    and signed_area(c, b, a) == -area
 }
 
 // Segments that follow one another are apart.
 pub proof fn one_after_another(a: Point, b: Point, c: Point, d: Point) {
   require a < b, b <= c, c < d
   claim are_apart(a, b, c, d)
-
-  clash_is_exact(a, b, c, d)
-  turns_balance(a, b, c, d)
-  turns_balance(c, d, a, b)
 }
 
 // A segment that begins partway along another isn't apart from it.
@@ -145,7 +114,6 @@ pub proof fn begins_partway(a: Point, b: Point, c: Point, d: Point) {
 
   clash_is_exact(a, b, c, d)
   turns_balance(a, b, c, d)
-  turns_balance(c, d, a, b)
 }
 
 // A point's height over one segment is its height over another, plus that one's height there.
@@ -165,15 +133,6 @@ pub proof fn over_both(a: Point, b: Point, c: Point, d: Point, point: Point) {
 
   // A line from the later beginning to the earlier end runs between the two.
   (west, east) = (if a < c { c } else { a }, if b < d { b } else { d })
-  same_triangle(a, b, c)
-  same_triangle(a, b, d)
-  same_triangle(c, d, a)
-  same_triangle(c, d, b)
-  prove signed_area(a, b, west) >= 0 and signed_area(a, b, east) >= 0
-  prove signed_area(c, d, west) <= 0 and signed_area(c, d, east) <= 0
-  prove (west == a and west == c) or signed_area(a, b, west) > 0 or signed_area(c, d, west) < 0
-  prove (east == b and east == d) or signed_area(a, b, east) > 0 or signed_area(c, d, east) < 0
-  prove a != c or b != d
   leans(c, d, west, east, point, -1)
   leans(a, b, west, east, point, 1)
 }
