@@ -123,6 +123,11 @@ proof fn erasing_keeps_plan(
     prove before.line_by_label.get(before.segments[side / 2].label) == side / 2
   }
 
+  // Saying that a plan's faces are the Map's keys keeps the search short.
+  prove every face in now.faces {
+    regions.by_face.has(face) and before.regions.by_face.has(face) and was.faces.has(face)
+  }
+
   euler.erasing_keeps_euler(was, halfway, now, line, kept, absorbed)
 }
 

@@ -152,4 +152,17 @@ proof fn leans(a: Point, b: Point, c: Point, d: Point, point: Point, way: Int) {
   easting_keeps_order(a, b)
   easting_keeps_order(c, point)
   easting_keeps_order(point, d)
+
+  // This keeps the search short, which matters to an importer, who has no saved proofs.
+  (ahead, behind, width) =
+    (easting(d) - easting(point), easting(point) - easting(c), easting(b) - easting(a))
+  if west >= 0 and east >= 0 and beyond >= 0 {
+    sum_of_products(height, west, ahead, east, behind, beyond, width)
+  }
+}
+
+proof fn sum_of_products(total: Int, a: Int, x: Int, b: Int, y: Int, c: Int, z: Int) {
+  require total * (x + y) == a * x + b * y + c * z
+  require a >= 0, x >= 0, b >= 0, y > 0, c >= 0, z > 0
+  claim total >= 0 and (total > 0 or (b == 0 and c == 0 and (a == 0 or x == 0)))
 }
