@@ -54,11 +54,26 @@ Coordinates can be any Int, and nothing is rounded. An `Area` prints exactly, as
 A million segments take about a second to assemble, and about as long to report in full or to erase one by one. A program that did all three peaked at 800 MB.
 
 ## What's proved
-- Every segment of a drawing that's accepted has one face on each side, and those faces exist, whichever other lines are erased later.
-- `loose_lines()` lists a line exactly when its two faces are the same.
-- Erasing a line removes it, and merges its two faces if they differ. Every other line keeps its faces, apart from that merge, and every other face keeps its id and its area. A bounded merged face has the sum of the two areas. An unknown label is refused, and changes nothing.
-- Erasing keeps the count of bounded faces equal to segments minus junctions plus pieces. `assemble` checks that equation on every call, and would panic if it failed. That the counts of junctions and pieces are the true ones is only tested.
-- The test for a left or right turn is exact for all coordinates, and the test on a pair of segments passes them only if they share nothing but an end. That the sweep tries the right pairs, and refuses no good drawing, is only tested.
+These hold for any number of lines and any coordinates. They're about calls that return, and don't rule out a panic.
+- **Refusals.** `assemble` accepts a drawing exactly when its labels differ, each line has some length, and no two lines share a point other than an end of both. A `Flaw` is true of the lines that it names, down to the kind of clash and which line came first. A clash is only reported if no label is repeated and every line has some length.
+- **Sides.** Every line has one face on each side, and those faces exist, whichever other lines are erased later. `loose_lines()` lists a line exactly when its two faces are the same.
+- **Islands.** `assemble` puts each connected piece in the face that's straight below its least corner: the face over the nearest line there, or the outside if there's no such line. So no line lies between an island and its face, which is what makes that the smallest face around it. That last step is geometry that the prover wasn't given.
+- **Counts.** `junction_count` is the number of points where lines end, and `segment_count()` the number of lines, as assembled and after any erasures. `assemble` misses no connected piece, and erasing keeps `piece_count` true. It also keeps the bounded faces equal to segments minus junctions plus pieces.
+- **Areas.** As assembled, a bounded face's area is exactly the shoelace sum over the lines that `sides` puts beside it.
+- **Reports.** `faces()` has each face once, in the order of their ids. A face's `neighbors` and `loose_lines` have just the lines that `sides` puts there, and its `area` is the one that `area(id)` gives. Neighbors are in the order of their ids, and holes in the order of their corners.
+- **Erasing.** Erasing a line removes it, and merges its two faces if they differ. The outside keeps its id, or else the larger face does, or the lower id in a tie. Every other line keeps its faces, apart from that merge, and every other face keeps its id and its area. A bounded merged face has the sum of the two areas. An unknown label is refused, and changes nothing.
+
+The claims are in faces.stet, and src/counts.stet defines a junction and a piece. A program that imports the package proves some of them again, which takes about a minute the first time.
+
+## What's checked on every call
+- `assemble` checks that bounded faces number segments minus junctions plus pieces, and would panic if they didn't. That it counts no piece twice is proved only from that check.
+- `area` checks that a bounded face's area is positive, and `erase` that a line between two faces has other lines at both ends.
 
 ## What's only tested
-That the faces are the right ones is tested, and not proved: the order around each junction, the nesting of islands in the smallest face around them, the areas that `assemble` finds, and what `face` reports. Random drawings are compared, as assembled and after each erasure, with a slow model that floods the plane and walks no loops. Other tests shuffle and flip the lines, use the ends of Int's range, try every three segments on a 3 by 3 grid, and run 200,000 segments in awkward shapes.
+- That no call panics, so that a good drawing really gets its faces.
+- That each face is exactly one region of the plane. The proofs show that the lines are sorted around each junction and that a loop has one face all the way round, but have no notion of a region.
+- What's in a face's `outline` and `holes`, and that they're simple polygons which give its area.
+- How faces are numbered, and that they don't depend on the order or the direction of the lines.
+- That lists of labels are in the order of the input with no repeats, and how areas and failures print.
+
+Random drawings are compared, as assembled and as their lines are erased, with a slow model that floods the plane and walks no loops. Most are small, and a few have over a thousand junctions. Other tests shuffle and flip the lines, use the ends of Int's range, and try every three segments on a 3 by 3 grid. test/large.stet checks every line's faces and the counts in drawings of 200,000 segments, and hides clashes in one. slow/import.sh, which you run by hand, runs and proves the example above from another project.
