@@ -1,21 +1,39 @@
 // Checks that calls do no needless work. A test's clock is simulated, so the measure is the memory
 // that a call asks for.
 
-import faces { Segment, assemble }
+import faces { Drawing, FaceId, Segment, assemble }
+import random
 import sim
-import ./sketches { box, segment }
+import ./sketches { box, floor_plan, segment }
 
 // Short upright strokes, in a row that runs east from the origin.
 fn hatching(count: Int) -> List<Segment> {
   List.filled_by(count, at => segment("hatch {at}", (at, 0), (at, 1)))
 }
 
+fn cost_of_report(drawing: Drawing, face: FaceId) -> Int {
+  sim.bytes_allocated(() => { _ = drawing.face(face) })
+}
+
 test "a room whose hatching was erased is as cheap to report as a bare one" {
   (walls, strokes) = (box("wall", -1, -1, 1000, 2), hatching(1000))
-  bare = assemble(walls)
   var cleaned = assemble(walls + strokes)
   for stroke in strokes { _ = cleaned.erase(stroke.label) }
+  expect cost_of_report(cleaned, 1) == cost_of_report(assemble(walls), 1)
+}
 
-  cost = sim.bytes_allocated(() => { _ = cleaned.face(1) })
-  expect cost == sim.bytes_allocated(() => { _ = bare.face(1) })
+// The factor of two is for a sort, which only needs a second buffer if its list is out of order.
+test "a face costs what it would in a new drawing, whatever was erased before" (seed: u64) {
+  var rng = random.new(seed), segments = floor_plan(seed)
+  rng.shuffle(edit segments)
+  var drawing = assemble(segments)
+  while segments.size > 1 {
+    for line in segments.split_off(segments.size / 2) { _ = drawing.erase(line.label) }
+    fresh = assemble(segments)
+    for line in segments {
+      face = drawing.sides(line.label)?.left else panic("every line has sides")
+      twin = fresh.sides(line.label)?.left else panic("every line has sides")
+      expect cost_of_report(drawing, face) <= 2 * cost_of_report(fresh, twin)
+    }
+  }
 }
