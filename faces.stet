@@ -313,10 +313,10 @@ pub fn Drawing.face(self, id: FaceId) -> Face? {
     every at in 1..face.neighbors.size { face.neighbors[at - 1].face < face.neighbors[at].face }
   }
 
-  sides = (try @regions.by_face.get(id)).sides
-  var holes = rings.rings_of(copy sides, @links, @segments)
+  sides = (try @regions.by_face.get(id)).sides.keys().sorted()
+  var holes = rings.rings_of(sides, @links, @segments)
   outline = holes.find_where(rings.is_counterclockwise).map(at => holes.remove(at))
-  (shared, loose_lines) = @borders(id, sides.keys().sorted())
+  (shared, loose_lines) = @borders(id, sides)
   neighbors = shared.map((face, lines) => Neighbor { face, lines }).sorted_by(each => each.face)
   Face { id, area: @area(id), outline, holes, neighbors, loose_lines }
 }

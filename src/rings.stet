@@ -15,15 +15,15 @@ pub fn is_counterclockwise(ring: Ring) -> Bool {
 
 // Returns the rings that a face's sides make, in the order of their corners. The face is on the
 // left of each.
-pub fn rings_of(take sides: Set<Side>, links: Links, segments: [Segment]) -> List<Ring> {
+pub fn rings_of(sides: [Side], links: Links, segments: [Segment]) -> List<Ring> {
   claim result.sorted((a, b) => a.corners < b.corners)
 
-  var rings = List<Ring>()
-  for start in sides.keys() {
-    if not sides.has(start) { continue }
+  var rings = List<Ring>(), unwalked = Set.of(sides)
+  for start in sides {
+    if not unwalked.has(start) { continue }
     var walked = List<Side>()
     links.walk(start, side => {
-      _ = sides.swap_remove(side)
+      _ = unwalked.swap_remove(side)
       walked.push(side)
     })
 
