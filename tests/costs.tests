@@ -37,3 +37,21 @@ test "a face costs what it would in a new drawing, whatever was erased before" (
     }
   }
 }
+
+// Boxes round the origin, from the inside out. Each reaches twice as far as the last.
+fn frames(count: Int) -> List<Segment> {
+  List.filled_by(count, at => 1024 << at).flat_map(far => box("frame {far}.", -far, -far, far, far))
+}
+
+fn expect_cheap_erasing(segments: [Segment]) {
+  var drawing = assemble(segments)
+  erasing = sim.bytes_allocated(() => {
+    for line in segments { _ = drawing.erase(line.label) }
+  })
+
+  expect erasing <= sim.bytes_allocated(() => { _ = assemble(segments) })
+}
+
+test "a crowded room is cheap to merge into ever larger ones" {
+  expect_cheap_erasing(frames(50) + hatching(1000))
+}
