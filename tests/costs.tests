@@ -6,9 +6,9 @@ import random
 import sim
 import ./sketches { box, floor_plan, segment }
 
-// Short upright strokes, in a row that runs east from the origin.
-fn hatching(count: Int) -> List<Segment> {
-  List.filled_by(count, at => segment("hatch {at}", (at, 0), (at, 1)))
+// Short upright strokes, in a row that runs east from (0, y).
+fn hatching(count: Int, y: Int = 0) -> List<Segment> {
+  List.filled_by(count, at => segment("hatch {y}.{at}", (at, y), (at, y + 1)))
 }
 
 fn cost_of_report(drawing: Drawing, face: FaceId) -> Int {
@@ -54,4 +54,19 @@ fn expect_cheap_erasing(segments: [Segment]) {
 
 test "a crowded room is cheap to merge into ever larger ones" {
   expect_cheap_erasing(frames(50) + hatching(1000))
+}
+
+test "erasing costs no more than assembling, wherever the lines are crowded" (seed: u64) {
+  var rng = random.new(seed), walls = frames(1 + rng.below(50)), strokes = List<Segment>()
+  for frame in walls.chunks(4) {
+    if rng.below(8) == 0 { strokes += hatching(rng.below(200), frame[0].from.y + 1) }
+  }
+
+  match each(0..3) {
+    0 => {}
+    1 => walls.reverse()
+    else => rng.shuffle(edit walls)
+  }
+
+  expect_cheap_erasing(walls + strokes)
 }
