@@ -82,7 +82,7 @@ pub fn Regions.new(spokes: [Spoke], nesting: Nesting) -> Regions {
 
 // Which of two faces keeps its id when they merge: the outside, or else the larger, or else the
 // lower id. A side that changes face thus at least doubles its area, or reaches the outside for
-// good, so a long run of merges moves each side only a few times.
+// good, so it changes face at most 129 times.
 pub fn Regions.survivor(self, a: FaceId, b: FaceId) -> FaceId {
   if a == outside or b == outside { return outside }
   order = @by_face[a].doubled_area.compare(@by_face[b].doubled_area)
@@ -112,9 +112,12 @@ pub fn Regions.merge(edit self, kept: FaceId, absorbed: FaceId) {
     face == kept or face == absorbed or @doubled_area(face) == (old self).doubled_area(face)
   }
 
-  region = @by_face.swap_remove(absorbed) else panic("the absorbed face is there")
+  var region = @by_face.swap_remove(absorbed) else panic("the absorbed face is there")
   for side in region.sides { @face_of[side] = kept }
   edit merged = @by_face[kept]
+
+  // The larger face may have far fewer sides, and it's cheaper to add the few to the many.
+  if merged.sides.size < region.sides.size { swap(edit merged.sides, edit region.sides) }
   merged.sides.add_all(region.sides)
   merged.doubled_area = merged.doubled_area.add(region.doubled_area)
 }
