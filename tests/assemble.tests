@@ -39,6 +39,12 @@ test "areas are exact across the whole range of Int" {
   expect area_text(drawing, 2) == "0.5"
 }
 
+test "an area's float is the nearest one to its digits, however large" (width: u64, height: u64) {
+  (x, y) = (Int(width >> 1) | 1, Int(height >> 1) | 1)
+  drawing = assemble(polygon("side", [(0, 0), (x, 0), (0, y)]))
+  expect drawing.area(1)?.to_float() == area_text(drawing, 1).to_float()
+}
+
 test "crowded strokes agree with the model" (strokes: List<Stroke>) {
   segments = model.without_clashes(segments_of(strokes))
   expect_like_model(assemble(segments), segments)

@@ -98,3 +98,22 @@ test "a plan that's enlarged to the limits of Int keeps its faces" (seed: u64) {
     expect large[at].area?.doubled == face.area?.doubled.shl(2 * 57)
   }
 }
+
+// Keeps every area, every turn and the order of points, but leaves no angle that a float can see.
+fn squashed(point: Point) -> Point {
+  x = point.x * (1 << 56) + point.y
+  Point { x, y: x - point.x }
+}
+
+test "a plan that's squashed to a sliver keeps its outlines and its holes" (seed: u64) {
+  segments = floor_plan(seed)
+  var expected = assemble(segments).faces()
+  for edit face in expected {
+    if edit face.outline is some(outline) { outline.corners = outline.corners.map(squashed) }
+    for edit hole in face.holes { hole.corners = hole.corners.map(squashed) }
+  }
+
+  sliver =
+    segments.map(line => Segment { ..line, from: squashed(line.from), to: squashed(line.to) })
+  expect assemble(sliver).faces() == expected
+}
