@@ -1,7 +1,7 @@
 // Assembles, reports and erases large drawings, in the shapes that would make a step quadratic.
-// Every line's faces are checked, and a clash has to be found wherever it's put.
+// Every line's faces and rings are checked, and a clash has to be found wherever it's put.
 
-import faces { FaceId, Point, Segment, Sides, outside }
+import faces { Face, FaceId, Point, Segment, Sides, outside }
 import random
 
 const size = 200_000
@@ -60,14 +60,16 @@ fn fan(count: Int) -> List<Segment> {
 data Totals { faces: Int, doubled_area: Int, junctions: Int, pieces: Int }
 
 // `sides_of` says which faces are beside the line at each position.
-fn exercise(name: Str, take segments: List<Segment>, totals: Totals, sides_of: fn(Int) -> Sides) {
-  var labels = segments.map(segment => segment.label), rng = random.new(1)
-  rng.shuffle(edit segments)
+fn exercise(name: Str, segments: [Segment], totals: Totals, sides_of: fn(Int) -> Sides) {
+  labels = segments.map(segment => segment.label)
+  var shuffled = copy segments, rng = random.new(1)
+  rng.shuffle(edit shuffled)
   start = Clock.monotonic()
-  var drawing = faces.assemble(segments)
+  var drawing = faces.assemble(shuffled)
   assembled = Clock.monotonic()
 
-  bounded = drawing.faces().filter_map(face => face.area)
+  all = drawing.faces()
+  bounded = all.filter_map(face => face.area)
   if bounded.size != totals.faces { panic("{name} has {bounded.size} faces") }
   total = bounded.sum(area => area.to_float())
   if total * 2.0 != F64(totals.doubled_area) { panic("{name} has an area of {total}") }
@@ -81,6 +83,7 @@ fn exercise(name: Str, take segments: List<Segment>, totals: Totals, sides_of: f
     if drawing.sides(label) != sides_of(line) { panic("line {line} of {name} has the wrong faces") }
   }
 
+  check_rings(name, all, segments, sides_of)
   checked = Clock.monotonic()
   merges = labels.count(label => drawing.erase(label) is :merged(_))
   if merges != totals.faces or drawing.junction_count != 0 or drawing.piece_count != 0 {
@@ -91,6 +94,29 @@ fn exercise(name: Str, take segments: List<Segment>, totals: Totals, sides_of: f
     "{name}: {labels.size} lines, assembled in {assembled - start}, "
       + "reported in {reported - assembled}, erased in {Clock.monotonic() - checked}"
   )
+}
+
+// No shape here has a loose line, so each side of each line is in one ring, of the face beside it.
+fn check_rings(name: Str, all: [Face], segments: [Segment], sides_of: fn(Int) -> Sides) {
+  var seen = Set<(Int, FaceId)>()
+  for face in all {
+    var rings = copy face.holes
+    if face.outline is some(outline) { rings.push(outline) }
+    for ring in rings {
+      for at, label in ring.labels {
+        line = label.to_int() else panic("a label is its line's position")
+        edge = (ring.corners[at], ring.corners[(at + 1) % ring.corners.size])
+        (from, to) = (segments[line].from, segments[line].to)
+        is_beside = (edge == (from, to) and sides_of(line).left == face.id)
+          or (edge == (to, from) and sides_of(line).right == face.id)
+        if not is_beside or not seen.add((line, face.id)) {
+          panic("line {line} of {name} is out of place in a ring of face {face.id}")
+        }
+      }
+    }
+  }
+
+  if seen.size != 2 * segments.size { panic("the rings of {name} have {seen.size} edges") }
 }
 
 // The cells are numbered up each column in turn.
