@@ -67,6 +67,7 @@ The claims are in faces.stet, and src/counts.stet defines a junction and a piece
 
 ## What's checked on every call
 - `assemble` checks that bounded faces number segments minus junctions plus pieces, and would panic if they didn't. That it counts no piece twice is proved only from that check.
+- `face` checks that a bounded face has exactly one outline, and that the outside has none.
 - `area` checks that a bounded face's area is positive, and `erase` that a line between two faces has other lines at both ends.
 
 ## What's only tested

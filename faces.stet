@@ -316,6 +316,10 @@ pub fn Drawing.face(self, id: FaceId) -> Face? {
   sides = (try @regions.by_face.get(id)).sides.keys().sorted()
   var holes = rings.rings_of(sides, @links, @segments)
   outline = holes.find_where(rings.is_counterclockwise).map(at => holes.remove(at))
+  if (outline is none) != (id == outside) or holes.any(rings.is_counterclockwise) {
+    panic("a bounded face has one outline, and the outside has none")
+  }
+
   (shared, loose_lines) = @borders(id, sides)
   neighbors = shared.map((face, lines) => Neighbor { face, lines }).sorted_by(each => each.face)
   Face { id, area: @area(id), outline, holes, neighbors, loose_lines }
