@@ -4,6 +4,7 @@
 - **What if segments don't meet only at their ends?** SPEC.md takes it as given. Such a drawing is refused, and the failure names two segments at fault. Nothing is split or snapped.
 - **What is "loose"?** SPEC.md speaks of lines that dangle, but defines a loose line as one with the same face on both sides. The definition is followed, so a line that ties an island to a wall is loose too.
 - **Can a loose line be erased?** SPEC.md only speaks of erasing to merge. It can, and no faces merge.
+- **Should callers be able to build an `Area`?** They can, so that they can add areas up and print the sum. `to_float()` then panics on one of about 2^1023 or more, though no face reaches 2^128. It could return infinity instead.
 
 ## Rules that must always hold
 1. Every line has exactly one face on each side, counting the outside, and is reported as loose just when both are the same.

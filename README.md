@@ -71,10 +71,11 @@ The claims are in faces.stet, and src/counts.stet defines a junction and a piece
 - `area` checks that a bounded face's area is positive, and `erase` that a line between two faces has other lines at both ends.
 
 ## What's only tested
-- That no call panics, so that a good drawing really gets its faces.
+- That no call panics, so that a good drawing really gets its faces. `to_float()` does panic on an `Area` of about 2^1023 or more, which you'd have to build yourself.
 - That each face is exactly one region of the plane. The proofs show that the lines are sorted around each junction and that a loop has one face all the way round, but have no notion of a region.
 - What's in a face's `outline` and `holes`, and that they're simple polygons which give its area.
 - How faces are numbered, and that they don't depend on the order or the direction of the lines.
-- That lists of labels are in the order of the input with no repeats, and how areas and failures print.
+- That lists of labels are in the order of the input with no repeats, how areas and failures print, and that `to_float()` gives the nearest float.
+- What calls cost: that `face` doesn't pay for lines that were erased, and that erasing every line is no more work than assembling them. These tests measure the memory that a call asks for, and not its time.
 
-Random drawings are compared, as assembled and as their lines are erased, with a slow model that floods the plane and walks no loops. Most are small, and a few have over a thousand junctions. Other tests shuffle and flip the lines, use the ends of Int's range, and try every three segments on a 3 by 3 grid. test/large.stet checks every line's faces and the counts in drawings of 200,000 segments, and hides clashes in one. slow/import.sh, which you run by hand, runs and proves the example above from another project.
+Random drawings are compared, as assembled and as their lines are erased, with a slow model that floods the plane and walks no loops. Most are small, and a few have over a thousand junctions. Other tests shuffle and flip the lines, use the ends of Int's range, squash drawings to slivers, and try every three segments on a 3 by 3 grid. test/large.stet checks every line's faces, every ring and the counts in drawings of 200,000 segments, and hides clashes in one. slow/import.sh, which you run by hand, runs and proves the example above from another project.
