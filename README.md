@@ -76,6 +76,6 @@ The claims are in faces.stet, and src/counts.stet defines a junction and a piece
 - What's in a face's `outline` and `holes`, and that they're simple polygons which give its area.
 - How faces are numbered, and that they don't depend on the order or the direction of the lines.
 - That lists of labels are in the order of the input with no repeats, how areas and failures print, and that `to_float()` gives the nearest float.
-- What calls cost: that `face` doesn't pay for lines that were erased, and that erasing every line is no more work than assembling them. These tests measure the memory that a call asks for, and not its time.
+- That `face` allocates nothing for lines that were erased, and that erasing every line allocates no more than assembling did. The times above were measured by hand.
 
 Random drawings are compared, as assembled and as their lines are erased, with a slow model that floods the plane and walks no loops. Most are small, and a few have over a thousand junctions. Other tests shuffle and flip the lines, use the ends of Int's range, squash drawings to slivers, and try every three segments on a 3 by 3 grid. test/large.stet checks every line's faces, every ring and the counts in drawings of 200,000 segments, and hides clashes in one. slow/import.sh, which you run by hand, runs and proves the example above from another project.
