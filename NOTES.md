@@ -1,10 +1,7 @@
 # Notes
 
 ## Open questions about the spec
-- **What if segments don't meet only at their ends?** SPEC.md takes it as given. Such a drawing is refused, and the failure names two segments at fault. Nothing is split or snapped.
-- **What is "loose"?** SPEC.md speaks of lines that dangle, but defines a loose line as one with the same face on both sides. The definition is followed, so a line that ties an island to a wall is loose too.
-- **Can a loose line be erased?** SPEC.md only speaks of erasing to merge. It can, and no faces merge.
-- **Should callers be able to build an `Area`?** They can, so that they can add areas up and print the sum. `to_float()` then panics on one of about 2^1023 or more, though no face reaches 2^128. It could return infinity instead.
+None.
 
 ## Rules that must always hold
 1. Every line has exactly one face on each side, counting the outside, and is reported as loose just when both are the same.
@@ -12,8 +9,11 @@
 3. Bounded faces always number segments minus junctions plus connected pieces.
 4. A face's area is exactly what its outline encloses, less its holes, however large the coordinates.
 5. Erasing a line merges the faces on its two sides and no others, and their areas add up.
-6. Lines that cross, overlap or end partway along another are refused, and never give wrong faces.
+6. `assemble` refuses lines that cross, overlap or end partway along another, and never gives them wrong faces.
 7. The faces don't depend on the order of the lines, or on which way each was drawn.
+8. Strokes with different labels are always accepted, and their lines meet only at their ends, so every rule about faces holds of them.
+9. As assembled, each stroke with length is one unbroken chain of lines from its start to its end, and no junction on the chain is over half a unit, in x or y, from some one point of the stroke.
+10. Where the strokes' lines lie, and the faces' ids and areas, don't depend on the strokes' order or direction.
 
 ## Other rules that a user would notice
 - Bounded faces are numbered from 1 by their least corner (by x, and then y), and from south to north where they share it. An absorbed face's id is never used again, so ids have gaps after a merge.
@@ -26,3 +26,17 @@
 - Any text is a label, even an empty one, and labels are compared byte for byte.
 - If a drawing has several flaws, one is reported, and a repeated label or a line with no length comes before a clash.
 - No segments make a valid drawing, which has only the outside.
+- A loose line can be erased, and no faces merge.
+- Callers can build an `Area`, to add areas up and print the sum.
+
+### Strokes
+- A point rounds to the nearest whole x and y, and halves go up. The pins are the strokes' ends, and the rounded points where two strokes cross as drawn.
+- A stroke runs through every pin that some point of it, as drawn, rounds to, in order along it. Each step from pin to pin is a line, and steps between the same two pins, either way, are one line. Wider gaps stay open.
+- A stroke with no length makes no pin and has no lines, but its label is taken.
+- A line takes its direction and label from the earliest stroke that runs along it: that stroke's label, `#`, and the step's number along it, from 1. Steps along an earlier stroke's lines count too, so the numbers can have gaps. Labels never change afterward.
+- Lists of lines that go by the input go by that stroke, and then by that number.
+- Strokes and lines are looked up apart, so a stroke can have the same label as a line.
+- A stroke is bent if it was run through a pin that isn't exactly on it. It stays bent whichever lines are erased.
+- Erasing a line takes it from every stroke that runs along it. A stroke that has lost all its lines remains until it's erased itself.
+- Erasing a stroke erases its remaining lines from start to end, apart from those that another remaining stroke runs along. Nothing is rejoined or straightened afterward.
+- If several labels are repeated, the one that's named is the first to come a second time.
