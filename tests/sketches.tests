@@ -100,3 +100,27 @@ pub fn town(seed: u64) -> List<Segment> {
 }
 
 fn moved(point: Point, by: Point) -> Point { Point { x: point.x + by.x, y: point.y + by.y } }
+
+// Strokes that cross, overlap and repeat, and some with no length. Their ends are in a few tight
+// clusters, so that they pass close to each other's pins however long they are. The clusters may
+// run together, or be as far apart as Int allows.
+pub fn scribble(seed: u64, count: Int) -> List<Segment> {
+  var rng = random.new(seed)
+  (spread, reach) = (2 + rng.below(8), 1 << [0, 2, 4, 7, 15, 30, 31, 61, 62][rng.below(9)])
+  places = [
+    -reach,
+    0,
+    reach / 3,
+    reach,
+    if reach > 1 << 61 { Int.min_value() } else { 0 },
+    if reach > 1 << 61 { Int.max_value() - spread + 1 } else { rng.below(reach) },
+  ]
+
+  clusters = List.filled_by(1 + rng.below(8), _ => (places[rng.below(6)], places[rng.below(6)]))
+  ends = List.filled_by(2 * count, _ => {
+    (x, y) = clusters[rng.below(clusters.size)]
+    (x + rng.below(spread), y + rng.below(spread))
+  })
+
+  List.filled_by(count, at => segment("{at}", ends[2 * at], ends[2 * at + 1]))
+}
