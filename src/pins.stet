@@ -1,0 +1,61 @@
+// Finds the pins, which are the ends of the spans and the rounded points where they cross.
+
+import ./geometry { Point }
+import ./rounding { Span, crossing }
+import ./stairs { Wall, first_wall, is_under, last_wall }
+
+// Returns each pin once, in order. The time grows with the spans and with the pairs that cross.
+pub fn pins_of(spans: [Span]) -> List<Point> {
+  var pins = Set<Point>(), walls = List<Wall>()
+  for span in spans {
+    pins.extend([span.from, span.to])
+    walls.extend([first_wall(span), last_wall(span)])
+  }
+
+  walls.sort()
+  walls.dedup()
+  add_crossings(edit pins, spans, walls)
+  pins.keys().sorted()
+}
+
+// Adds the crossings between the first wall and the last. Each span is in that slab for some way,
+// and can only begin or end at one of the walls.
+fn add_crossings(edit pins: Set<Point>, spans: [Span], walls: [Wall]) {
+  claim terminates
+
+  if spans.size < 2 { return }
+  (west, east) = (walls[0], walls[walls.size - 1])
+  if walls.size == 2 {
+    add_swaps(edit pins, spans, west, east)
+    return
+  }
+
+  split = stairs.split(spans, west, east)
+  for span in split.rest {
+    (start, end) = (max(west, first_wall(span)), min(east, last_wall(span)))
+    first = split.stairs.partition_point(stair => is_under(stair, span, start))
+    last = split.stairs.partition_point(stair => is_under(stair, span, end))
+    for stair in split.stairs[min(first, last)..max(first, last)] {
+      if crossing(span, stair) is some(pin) { pins.add(pin) }
+    }
+  }
+
+  half = walls.size / 2
+  middle = walls[half]
+  add_crossings(edit pins, split.rest.filter(span => first_wall(span) < middle), walls[..half + 1])
+  add_crossings(edit pins, split.rest.filter(span => last_wall(span) > middle), walls[half..])
+}
+
+// Of spans that run right across a slab, two cross just if they change places. An insertion sort
+// swaps each such pair once.
+fn add_swaps(edit pins: Set<Point>, take spans: List<Span>, west: Wall, east: Wall) {
+  spans.sort_with((a, b) => is_under(a, b, west))
+  for next in 1..spans.size {
+    var at = next
+    while at > 0 and is_under(spans[at], spans[at - 1], east) {
+      if crossing(spans[at], spans[at - 1]) is some(pin) { pins.add(pin) }
+      spans.swap(at, at - 1)
+      at -= 1
+    }
+  }
+}

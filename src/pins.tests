@@ -1,0 +1,35 @@
+import ./geometry { Segment }
+import /tests/sketches { Stroke, scribble, segment, segments_of }
+
+fn spans_of(strokes: [Segment]) -> List<Span> {
+  strokes.filter_map(stroke => Span.between(stroke.from, stroke.to))
+}
+
+test "an upright stroke crosses those that pass between its ends" {
+  strokes = [
+    segment("post", (2, 0), (2, 9)),
+    segment("rail", (0, 3), (4, 4)),
+    segment("short", (0, 6), (1, 6)),
+  ]
+
+  expect pins_of(spans_of(strokes)).map(pin => (pin.x, pin.y))
+    == [(0, 3), (0, 6), (1, 6), (2, 0), (2, 4), (2, 9), (4, 4)]
+}
+
+fn expect_pins_of_every_pair(spans: [Span]) {
+  var expected = Set<Point>()
+  for at, span in spans {
+    expected.extend([span.from, span.to])
+    expected.extend(spans[..at].filter_map(earlier => crossing(earlier, span)))
+  }
+
+  expect pins_of(spans) == expected.keys().sorted()
+}
+
+test "crowded strokes have the pins that trying every pair finds" (strokes: List<Stroke>) {
+  expect_pins_of_every_pair(spans_of(segments_of(strokes)))
+}
+
+test "scribbles have the pins that trying every pair finds" (seed: u64, count: u8) {
+  expect_pins_of_every_pair(spans_of(scribble(seed, count / 2)))
+}

@@ -1,0 +1,25 @@
+import ./geometry { Point }
+
+fn span(from: (Int, Int), to: (Int, Int)) -> Span {
+  Span { from: Point { x: from.0, y: from.1 }, to: Point { x: to.0, y: to.1 } }
+}
+
+test "spans that meet change places from one side of that x to the other" {
+  (rising, falling) = (span((0, 0), (2, 1)), span((0, 1), (2, 0)))
+  expect is_under(rising, falling, Wall { x: 1, is_past: false })
+  expect is_under(falling, rising, Wall { x: 1, is_past: true })
+}
+
+test "heights are told apart across the whole range of Int" {
+  (low, high) = (Int.min_value(), Int.max_value())
+  (longer, shorter) = (span((low, low), (high, low + 1)), span((low, low), (high - 1, low + 1)))
+  wall = Wall { x: each(low + 1, -1, 0, high - 2), is_past: each(false, true) }
+  expect is_under(longer, shorter, wall) and not is_under(shorter, longer, wall)
+}
+
+test "spans that share an end or run together are all stairs" {
+  fan = [span((0, 0), (9, 4)), span((0, 4), (9, 4)), span((0, 4), (9, 4)), span((0, 4), (9, 8))]
+  others = [span((1, 0), (9, 0)), span((0, 5), (9, 0))]
+  found = split(others + fan.reversed(), first_wall(fan[0]), last_wall(fan[0]))
+  expect found == Split { stairs: fan, rest: others }
+}
