@@ -4,6 +4,22 @@
 import big { Integer }
 import /src/geometry { Point, Segment }
 
+// Each stroke's pins in order along it, found by trying every pair of strokes and every pin.
+pub fn routes(strokes: [Segment]) -> List<List<Point>> {
+  var pins = Set<Point>()
+  for at, stroke in strokes {
+    if stroke.from != stroke.to { pins.extend([stroke.from, stroke.to]) }
+    pins.extend(strokes[..at].filter_map(earlier => crossing(earlier, stroke)))
+  }
+
+  strokes.map(stroke => {
+    if stroke.from == stroke.to { return List<Point>() }
+    var arrivals = pins.filter_map(pin => (try arrival(stroke, pin), pin))
+    arrivals.sort_with((a, b) => a.0.compare(b.0) < 0)
+    arrivals.map(each => each.1)
+  })
+}
+
 // Solves for the fraction of the way along each stroke at which they meet, and rounds that point.
 pub fn crossing(first: Segment, second: Segment) -> Point? {
   (run, other_run) = (offset(first.from, first.to), offset(second.from, second.to))
