@@ -2,20 +2,23 @@
 //
 //     drawing = faces.assemble(segments)
 //     sides = drawing.sides("north wall")
+//
+// For strokes that may cross, overlap or end anywhere, see `assemble_strokes` in sketch.stet.
 
 pub module
 
-part src/drawing_laws
+part sketch, src/drawing_laws
 
 import ./src/area
 import ./src/counts
 import ./src/euler { Plan, are_linked }
 import ./src/geometry { meet_only_at_ends }
-import ./src/junctions { Spoke, left_side, line_of, opposite, right_side, sorted_spokes }
+import ./src/junctions { Side, Spoke, left_side, line_of, opposite, right_side, sorted_spokes }
 import ./src/links { Links }
 import ./src/nesting
 import ./src/regions { Regions, share_of }
 import ./src/rings
+import ./src/routes
 import ./src/sweep
 
 pub type Point = geometry.Point

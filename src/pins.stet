@@ -42,6 +42,7 @@ fn add_crossings(edit pins: Set<Point>, spans: [Span], walls: [Wall]) {
 
   half = walls.size / 2
   middle = walls[half]
+
   // allow(deep-input): each call has half of the walls.
   add_crossings(edit pins, split.rest.filter(span => first_wall(span) < middle), walls[..half + 1])
   add_crossings(edit pins, split.rest.filter(span => last_wall(span) > middle), walls[half..])

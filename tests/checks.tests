@@ -1,6 +1,8 @@
 // Expectations that several tests share.
 
-import faces { Drawing, Face, FaceId, Neighbor, Ring, Segment, assemble, outside }
+import faces {
+  Drawing, Face, FaceId, Line, Neighbor, Point, Ring, Segment, Sketch, assemble, outside,
+}
 import ./model
 
 pub fn area_text(drawing: Drawing, face: FaceId) -> Text { drawing.area(face)?.text() else "none" }
@@ -121,3 +123,13 @@ fn doubled_area(ring: Ring) -> Int {
 pub fn reversed(line: Segment) -> Segment { Segment { ..line, from: line.to, to: line.from } }
 
 pub fn face_of(drawing: Drawing, id: FaceId) -> Face { drawing.face(id) else panic("no such face") }
+
+// A stroke's lines, each with the faces on its left and its right.
+pub fn steps_of(sketch: Sketch, label: Str) -> List<(Text, FaceId, FaceId)> {
+  steps = sketch.stroke(label) else panic("no such stroke")
+  steps.map(step => (step.line, step.sides.left, step.sides.right))
+}
+
+pub fn traced(from: (Int, Int), to: (Int, Int), strokes: List<Text>) -> Line {
+  Line { from: Point { x: from.0, y: from.1 }, to: Point { x: to.0, y: to.1 }, strokes }
+}

@@ -124,3 +124,28 @@ pub fn scribble(seed: u64, count: Int) -> List<Segment> {
 
   List.filled_by(count, at => segment("{at}", ends[2 * at], ends[2 * at + 1]))
 }
+
+// A box whose strokes are labeled with the name and "s", "e", "n" and "w".
+pub fn compass_box(name: Str, west: Int, south: Int, east: Int, north: Int) -> List<Segment> {
+  walls = box(name, west, south, east, north)
+  List.filled_by(4, at => Segment { ..walls[at], label: name + ["s", "e", "n", "w"][at] })
+}
+
+// Four rooms, with each wall drawn as one stroke.
+pub fn four_rooms() -> List<Segment> {
+  compass_box("", 0, 0, 12, 8) + [
+    segment("hall", (0, 4), (12, 4)),
+    segment("bed", (5, 4), (5, 8)),
+    segment("bath", (8, 0), (8, 4)),
+  ]
+}
+
+// Two parcels that are each drawn whole, and share part of an edge.
+pub fn two_parcels() -> List<Segment> {
+  compass_box("a", 0, 0, 5, 5) + compass_box("b", 5, 2, 9, 8)
+}
+
+// A stroke that's labeled like another's line, and one with no length.
+pub fn odd_labels() -> List<Segment> {
+  [segment("a", (0, 0), (4, 0)), segment("a#1", (6, 0), (2, 0)), segment("dot", (1, 0), (1, 0))]
+}

@@ -65,7 +65,9 @@ fn rounded(numerator: Integer, denominator: Integer) -> Int {
   division.quotient.add_int(Int(goes_up)).to_int() else panic("the point is on the stroke")
 }
 
-fn at_least_one(n: Integer) -> Integer { if n.is_zero() { Integer.from_int(1) } else { n.abs() } }
+fn at_least_one(n: Integer) -> Integer {
+  if n.is_zero() { Integer.from_int(1) } else { n.abs() }
+}
 
 fn offset(from: Point, to: Point) -> (Integer, Integer) {
   (Integer.from_int(to.x).sub_int(from.x), Integer.from_int(to.y).sub_int(from.y))

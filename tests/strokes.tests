@@ -1,0 +1,99 @@
+import faces { Point, RepeatedStroke, Segment, Sides, Sketch, assemble, assemble_strokes }
+import random
+import ./checks { area_text, face_of, reversed, steps_of, traced }
+import ./sketches { compass_box, four_rooms, odd_labels, segment, two_parcels }
+
+fn areas(sketch: Sketch) -> List<Text> {
+  sketch.drawing.faces().filter_map(face => face.area?.text())
+}
+
+test "no strokes leave only the outside" {
+  sketch = assemble_strokes([])
+  expect sketch.drawing.faces().size == 1 and sketch.bent_strokes().is_empty()
+  expect sketch.stroke("wall") is none and sketch.line("wall#1") is none
+}
+
+test "a floor plan is cut where its walls make a T" {
+  sketch = assemble_strokes(four_rooms())
+  drawing = sketch.drawing
+  expect (drawing.segment_count(), drawing.junction_count, drawing.piece_count) == (13, 10, 1)
+  expect drawing.loose_lines().is_empty() and sketch.bent_strokes().is_empty()
+  expect areas(sketch) == ["32", "20", "28", "16"]
+  expect steps_of(sketch, "hall") == [("hall#1", 2, 1), ("hall#2", 3, 1), ("hall#3", 3, 4)]
+  expect assemble(four_rooms()) fails :clash(_)
+}
+
+test "parcels that are drawn whole share one line" {
+  sketch = assemble_strokes(two_parcels())
+  expect sketch.drawing.segment_count() == 9 and areas(sketch) == ["25", "24"]
+  expect sketch.line("ae#2") == traced((5, 2), (5, 5), ["ae", "bw"])
+  expect steps_of(sketch, "ae") == [("ae#1", 1, 0), ("ae#2", 1, 2)]
+  expect steps_of(sketch, "bw") == [("bw#1", 2, 0), ("ae#2", 2, 1)]
+  expect sketch.line("bw#2") is none and sketch.drawing.sides("bw#2") is none
+}
+
+test "a slanted road is bent to meet the lot lines that nearly end on it" {
+  sketch = assemble_strokes([
+    segment("base", (0, 0), (100, 0)),
+    segment("e", (100, 0), (100, 51)),
+    segment("road", (0, 40), (100, 51)),
+    segment("w", (0, 0), (0, 40)),
+    segment("p", (30, 0), (30, 43)),
+    segment("q", (70, 0), (70, 48)),
+    segment("r", (50, 0), (50, 44)),
+  ])
+
+  expect sketch.line("road#2") == traced((30, 43), (70, 48), ["road"])
+  expect sketch.bent_strokes() == ["road"]
+  expect sketch.drawing.segment_count() == 12 and areas(sketch) == ["1245", "1820", "1485"]
+  expect sketch.drawing.loose_lines() == ["r#1"]
+  expect sketch.drawing.sides("r#1") == Sides { left: 2, right: 2 }
+}
+
+test "a crossing at a half goes up, and bends only the stroke that misses it" {
+  sketch = assemble_strokes([segment("a", (-3, -3), (0, 0)), segment("b", (-3, 0), (0, -3))])
+  expect sketch.line("a#1") == traced((-3, -3), (-1, -1), ["a"])
+  expect sketch.line("b#1") == traced((-3, 0), (-1, -1), ["b"])
+  expect sketch.bent_strokes() == ["b"]
+  expect sketch.drawing.loose_lines() == ["a#1", "a#2", "b#1", "b#2"]
+  expect sketch.drawing.segment_count() == 4 and sketch.drawing.junction_count == 5
+}
+
+test "a stroke may be labeled like a line, or have no length" {
+  sketch = assemble_strokes(odd_labels())
+  expect sketch.drawing.loose_lines() == ["a#1", "a#2", "a#1#1"]
+  expect sketch.line("a#1") == traced((0, 0), (2, 0), ["a"])
+  expect sketch.line("a#2") == traced((2, 0), (4, 0), ["a", "a#1"])
+  expect sketch.line("a#1#1") == traced((6, 0), (4, 0), ["a#1"])
+  expect steps_of(sketch, "a#1") == [("a#1#1", 0, 0), ("a#2", 0, 0)]
+  expect steps_of(sketch, "dot").is_empty()
+}
+
+test "a repeated label is refused, even on a stroke with no length" {
+  (label, end) = (each("a", "dot"), each((0, 5), (9, 9)))
+  strokes = odd_labels() + [segment(label, (9, 9), end)]
+  expect assemble_strokes(strokes) fails RepeatedStroke { label }
+  expect RepeatedStroke { label: "a" }.text() == `more than one stroke is labeled "a"`
+}
+
+test "a step along an earlier stroke still takes a number" {
+  sketch = assemble_strokes([segment("door", (2, 0), (3, 0)), segment("wall", (5, 0), (0, 0))])
+  expect sketch.drawing.loose_lines() == ["door#1", "wall#1", "wall#3"]
+}
+
+test "a wall's many cuts are in order, however the strokes were drawn" (seed: u64) {
+  var strokes = compass_box("r", 0, 0, 100, 10), rng = random.new(seed)
+  for x in 2..100 by 2 { strokes.push(segment("tick {x}", (x, -1), (x, 1))) }
+  rng.shuffle(edit strokes)
+  sketch =
+    assemble_strokes(strokes.map(each => if rng.below(2) == 0 { each } else { reversed(each) }))
+
+  expect sketch.drawing.segment_count() == 151 and sketch.drawing.loose_lines().size == 98
+  expect area_text(sketch.drawing, 1) == "1000"
+  labels = List.filled_by(50, at => "rs#{at + 1}")
+  expect steps_of(sketch, "rs").map(step => step.0) == labels
+  room = face_of(sketch.drawing, 1)
+  expect room.neighbors[0].lines.filter(label => label.starts_with("rs")) == labels
+  corners = room.outline?.corners else panic("a room has an outline")
+  expect corners.size == 53 and corners[..3] == [0, 2, 4].map(x => Point { x, y: 0 })
+}
