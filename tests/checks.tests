@@ -1,9 +1,10 @@
 // Expectations that several tests share.
 
 import faces {
-  Drawing, Face, FaceId, Line, Neighbor, Point, Ring, Segment, Sketch, assemble, outside,
+  Drawing, Face, FaceId, Line, Neighbor, Point, Ring, Segment, Sides, Sketch, assemble, outside,
 }
 import ./model
+import ./stroke_model { Model }
 
 pub fn area_text(drawing: Drawing, face: FaceId) -> Text { drawing.area(face)?.text() else "none" }
 
@@ -132,4 +133,26 @@ pub fn steps_of(sketch: Sketch, label: Str) -> List<(Text, FaceId, FaceId)> {
 
 pub fn traced(from: (Int, Int), to: (Int, Int), strokes: List<Text>) -> Line {
   Line { from: Point { x: from.0, y: from.1 }, to: Point { x: to.0, y: to.1 }, strokes }
+}
+
+// Expects the sketch to have just the model's lines and strokes, with the faces that its drawing
+// gives them.
+pub fn expect_traced_like_model(sketch: Sketch, expected: Model) {
+  expect sketch.drawing.segment_count() == expected.lines.size
+  for line in expected.lines {
+    strokes = expected.strokes_along(line)
+    expect sketch.line(line.label) == Line { from: line.from, to: line.to, strokes }
+  }
+
+  for stroke in expected.strokes {
+    steps = expected.course(stroke).map(step => {
+      Sides { left, right } = sketch.drawing.sides(step.label) else panic("every line has sides")
+      if expected.lines.has(step) { (step.label, left, right) } else { (step.label, right, left) }
+    })
+
+    expect steps_of(sketch, stroke.label) == steps
+  }
+
+  bent = expected.strokes.filter(stroke => stroke.is_bent)
+  expect sketch.bent_strokes() == bent.map(stroke => stroke.label)
 }

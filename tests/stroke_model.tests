@@ -4,6 +4,46 @@
 import big { Integer }
 import /src/geometry { Point, Segment }
 
+// The strokes and lines that remain. Each stroke keeps all of its steps, as pairs of pins.
+pub data Model { strokes: List<Routed>, lines: List<Segment> }
+
+pub data Routed { label: Text, steps: List<(Point, Point)>, is_bent: Bool }
+
+pub fn Model.new(strokes: [Segment]) -> Model {
+  var model = Model { strokes: [], lines: [] }
+  for at, pins in routes(strokes) {
+    stroke = strokes[at]
+    steps = List.filled_by(max(pins.size - 1, 0), step => (pins[step], pins[step + 1]))
+    for step, (from, to) in steps {
+      if not model.lines.any(line => joins(line, (from, to))) {
+        model.lines.push(Segment { label: "{stroke.label}#{step + 1}", from, to })
+      }
+    }
+
+    run = offset(stroke.from, stroke.to)
+    is_bent = pins.any(pin => not determinant(run, offset(stroke.from, pin)).is_zero())
+    model.strokes.push(Routed { label: stroke.label, steps, is_bent })
+  }
+
+  model
+}
+
+// A stroke's remaining lines, each turned to point along it.
+pub fn Model.course(self, stroke: Routed) -> List<Segment> {
+  stroke.steps.filter_map(step => {
+    line = try @lines.first_where(each => joins(each, step))
+    Segment { label: line.label, from: step.0, to: step.1 }
+  })
+}
+
+pub fn Model.strokes_along(self, line: Segment) -> List<Text> {
+  @strokes.filter(stroke => stroke.steps.any(step => joins(line, step))).map(stroke => stroke.label)
+}
+
+fn joins(line: Segment, step: (Point, Point)) -> Bool {
+  step == (line.from, line.to) or step == (line.to, line.from)
+}
+
 // Each stroke's pins in order along it, found by trying every pair of strokes and every pin.
 pub fn routes(strokes: [Segment]) -> List<List<Point>> {
   var pins = Set<Point>()
