@@ -13,7 +13,8 @@ pub type Sketch {
   // numbers.
   strokes: List<Stroke>,
   stroke_by_label: Map<Text, Int>,
-  // For each line, the numbers of the strokes that run along it, in order.
+  // For each line, the numbers of the strokes that run along it, in order. Some may have been
+  // erased.
   strokes_along: List<List<Int>>,
 }
 
@@ -24,14 +25,23 @@ data Stroke { label: Text, sides: List<Side>, is_bent: Bool }
 // A line's label, and the faces beside it as seen along some stroke, which may run against it.
 pub data Step { line: Text, sides: Sides }
 
-// A line's ends, and the labels of the strokes that run along it, in the order that they were
-// given.
+// A line's ends, and the labels of the remaining strokes that run along it, in the order that they
+// were given.
 pub data Line { from: Point, to: Point, strokes: List<Text> }
 
 pub data RepeatedStroke { label: Text }
 
 RepeatedStroke is Shown {
   fn text(self) -> Text { "more than one stroke is labeled \"{@label}\"" }
+}
+
+// A line that was erased with its stroke, and what that did.
+pub data ErasedLine { label: Text, outcome: Erased }
+
+pub data UnknownStroke { label: Text }
+
+UnknownStroke is Shown {
+  fn text(self) -> Text { "no stroke is labeled \"{@label}\"" }
 }
 
 // Cuts the strokes into lines, and finds their faces. The strokes may cross, overlap, repeat or end
@@ -96,12 +106,41 @@ fn Drawing.step_along(self, side: Side) -> Step? {
 pub fn Sketch.line(self, label: Str) -> Line? {
   line = try @drawing.line_by_label.get(label)
   segment = @drawing.segments[line]
-  strokes = @strokes_along[line].map(number => @strokes[number].label)
+  strokes = @strokes_along[line]
+    .map(number => @strokes[number].label)
+    .filter(each => @stroke_by_label.has(each))
   Line { from: segment.from, to: segment.to, strokes }
 }
 
-// The strokes that were run through a pin that isn't exactly on them, in the order that they were
-// given.
+// The remaining strokes that were run through a pin that isn't exactly on them, in the order that
+// they were given.
 pub fn Sketch.bent_strokes(self) -> List<Text> {
-  @strokes.filter_map(stroke => if stroke.is_bent { stroke.label } else { none })
+  @strokes.filter_map(stroke => {
+    if stroke.is_bent and @stroke_by_label.has(stroke.label) { stroke.label } else { none }
+  })
+}
+
+// Erases a line from the drawing, and so from every stroke that runs along it.
+pub fn Sketch.erase(edit self, label: Str) -> Erased fails UnknownLine { @drawing.erase(label) }
+
+// Erases a stroke's remaining lines from its start to its end, apart from those that another
+// remaining stroke runs along.
+pub fn Sketch.erase_stroke(edit self, label: Str) -> List<ErasedLine> fails UnknownStroke {
+  number = @stroke_by_label.swap_remove(label) else fail UnknownStroke { label }
+  var erased = List<ErasedLine>()
+  for side in @strokes[number].sides {
+    // Erased strokes are only dropped from the end of a list. That's enough to tell whether any
+    // remain, and doesn't take a search each time that one of a line's many strokes goes.
+    edit along = @strokes_along[line_of(side)]
+    while along.last() is some(last) and not @stroke_by_label.has(@strokes[last].label) {
+      along.pop()
+    }
+
+    if not along.is_empty() { continue }
+    line = @drawing.segments[line_of(side)].label
+    outcome = @drawing.erase(line) catch _ { continue }  // It was erased by itself before.
+    erased.push(ErasedLine { label: line, outcome })
+  }
+
+  erased
 }
