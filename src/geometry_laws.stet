@@ -6,7 +6,7 @@ part of geometry
 // along. Segments with integer ends that meet at all do so at such fractions.
 pub spec data Fractions { first: Int, second: Int, whole: Int }
 
-spec fn meet_at(a: Point, b: Point, c: Point, d: Point, at: Fractions) -> Bool {
+pub spec fn meet_at(a: Point, b: Point, c: Point, d: Point, at: Fractions) -> Bool {
   at.whole > 0
     and 0 <= at.first <= at.whole
     and 0 <= at.second <= at.whole
@@ -173,7 +173,7 @@ spec fn place_of_clash(a: Point, b: Point, c: Point, d: Point) -> Fractions {
 }
 
 // Where the two lines would meet if they went on for ever.
-spec fn meeting_of(a: Point, b: Point, c: Point, d: Point) -> Fractions {
+pub spec fn meeting_of(a: Point, b: Point, c: Point, d: Point) -> Fractions {
   (first, second) = (signed_area(c, d, a), -signed_area(a, b, c))
   whole = signed_area(a, b, d) - signed_area(a, b, c)
   if whole > 0 {
@@ -183,7 +183,7 @@ spec fn meeting_of(a: Point, b: Point, c: Point, d: Point) -> Fractions {
   }
 }
 
-proof fn lines_meet(a: Point, b: Point, c: Point, d: Point) {
+pub proof fn lines_meet(a: Point, b: Point, c: Point, d: Point) {
   spec at = meeting_of(a, b, c, d)
   spec whole = signed_area(a, b, d) - signed_area(a, b, c)
   claim whole == signed_area(c, d, a) - signed_area(c, d, b)
