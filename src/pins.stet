@@ -6,6 +6,8 @@ import ./stairs { Wall, first_wall, is_under, last_wall }
 
 // Returns each pin once, in order. The time grows with the spans and with the pairs that cross.
 pub fn pins_of(spans: [Span]) -> List<Point> {
+  claim result.is_sorted()
+
   var pins = Set<Point>(), walls = List<Wall>()
   for span in spans {
     pins.extend([span.from, span.to])
@@ -21,11 +23,12 @@ pub fn pins_of(spans: [Span]) -> List<Point> {
 // Adds the crossings between the first wall and the last. Each span is in that slab for some way,
 // and can only begin or end at one of the walls.
 fn add_crossings(edit pins: Set<Point>, spans: [Span], walls: [Wall]) {
+  decreases walls.size
   claim terminates
 
   if spans.size < 2 { return }
   (west, east) = (walls[0], walls[walls.size - 1])
-  if walls.size == 2 {
+  if walls.size <= 2 {
     add_swaps(edit pins, spans, west, east)
     return
   }
