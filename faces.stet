@@ -7,7 +7,7 @@
 
 pub module
 
-part sketch, src/drawing_laws
+part sketch, src/drawing_laws, src/sketch_laws
 
 import ./src/area
 import ./src/counts
@@ -18,6 +18,7 @@ import ./src/links { Links }
 import ./src/nesting
 import ./src/regions { Regions, share_of }
 import ./src/rings
+import ./src/rounding
 import ./src/routes
 import ./src/sweep
 

@@ -17,6 +17,8 @@ pub type Sketch {
   // erased.
   strokes_along: List<List<Int>>,
 }
+  claim are_labeled(@strokes, @stroke_by_label)
+  claim are_along(@strokes, @drawing.segments.size)
 
 // `sides` has the side of each line that's on the stroke's left, from its start to its end. It
 // keeps those that were erased.
@@ -47,43 +49,99 @@ UnknownStroke is Shown {
 // Cuts the strokes into lines, and finds their faces. The strokes may cross, overlap, repeat or end
 // anywhere. Each is run through every end and rounded crossing that some point of it rounds to.
 pub fn assemble_strokes(strokes: [Segment]) -> Sketch fails RepeatedStroke {
+  // Only a repeated label is refused, and the refusal names it.
+  claim fails == any stroke in strokes { is_repeated(stroke.label, strokes) }
+  claim if fails flaw { is_repeated(flaw.label, strokes) }
+  claim if succeeds { meet_only_at_ends(result.drawing.lines()) }
+
+  // No stroke is lost, broken or moved by more than half a unit.
+  claim if succeeds {
+    every stroke in strokes {
+      result.has_stroke(stroke.label) and is_chain_of(result.course(stroke.label), stroke)
+    }
+  }
+
   var stroke_by_label = Map<Text, Int>()
   for number, stroke in strokes {
+    invariant every i in 0..number { stroke_by_label.get(strokes[i].label) == i }
+    invariant every label, at in stroke_by_label { 0 <= at < number and strokes[at].label == label }
+
     if stroke_by_label.has(stroke.label) { fail RepeatedStroke { label: stroke.label } }
     stroke_by_label[stroke.label] = number
   }
 
-  cut = cut_into_lines(strokes, routes.routes_of(strokes))
+  all_pins = routes.routes_of(strokes)
+  cut = cut_into_lines(strokes, all_pins)
   drawing = assemble(cut.lines) catch _ { panic("strokes are cut into lines that don't clash") }
-  Sketch { drawing, strokes: cut.strokes, stroke_by_label, strokes_along: cut.strokes_along }
+  sketch = Sketch {
+    drawing,
+    strokes: cut.strokes,
+    stroke_by_label,
+    strokes_along: cut.strokes_along,
+  }
+
+  prove every number, stroke in strokes { is_chain_of(sketch.course(stroke.label), stroke) } by {
+    course_is_chain(sketch, number, stroke, all_pins[number])
+  }
+
+  sketch
 }
 
-data Cut { lines: List<Segment>, strokes: List<Stroke>, strokes_along: List<List<Int>> }
+data Cut {
+  lines: List<Segment> = [],
+  line_by_ends: Map<(Point, Point), Int> = Map(),
+  strokes: List<Stroke> = [],
+  strokes_along: List<List<Int>> = [],
+}
 
-// No two lines get the same label, since what follows a label's last # is always the step's number.
 fn cut_into_lines(strokes: [Segment], all_pins: [List<Point>]) -> Cut {
-  var cut = Cut { lines: [], strokes: [], strokes_along: [] }
-  var line_by_ends = Map<(Point, Point), Int>()
-  for number, stroke in strokes {
-    pins = all_pins[number]
-    var sides = List<Side>()
-    for step in 1..pins.size {
-      (from, to) = (pins[step - 1], pins[step])
-      line = line_by_ends.get_or_insert((min(from, to), max(from, to)), cut.lines.size)
-      if line == cut.lines.size {
-        cut.lines.push(Segment { label: "{stroke.label}#{step}", from, to })
-        cut.strokes_along.push([])
-      }
+  claim result.strokes.size == strokes.size and every number, stroke in result.strokes {
+    stroke.label == strokes[number].label and follows(stroke.sides, all_pins[number], result.lines)
+  }
 
-      cut.strokes_along[line].push(number)
-      sides.push(if cut.lines[line].from == from { left_side(line) } else { right_side(line) })
+  var cut = Cut {}
+  for number, stroke in strokes {
+    invariant cut.is_indexed() and cut.strokes.size == number
+    invariant every i, done in cut.strokes {
+      i < all_pins.size
+        and done.label == strokes[i].label
+        and follows(done.sides, all_pins[i], cut.lines)
     }
 
-    is_bent = pins.any(pin => geometry.turn(stroke.from, stroke.to, pin) != :straight)
-    cut.strokes.push(Stroke { label: stroke.label, sides, is_bent })
+    cut.add_stroke(stroke, all_pins[number])
   }
 
   cut
+}
+
+// No two lines get the same label, since what follows a label's last # is always the step's number.
+fn Cut.add_stroke(edit self, stroke: Segment, pins: [Point]) {
+  proved require @is_indexed()
+  claim @is_indexed() and (old @lines).is_prefix_of(@lines)
+  claim @strokes.size == old @strokes.size + 1 and (old @strokes).is_prefix_of(@strokes)
+  claim @strokes.last() is some(added)
+    and added.label == stroke.label
+    and follows(added.sides, pins, @lines)
+
+  var sides = List<Side>()
+  for step in 1..pins.size {
+    invariant @is_indexed() and (old @lines).is_prefix_of(@lines)
+    invariant sides.size == step - 1
+      and every at, side in sides { leads(side, pins[at], pins[at + 1], @lines) }
+
+    (from, to) = (pins[step - 1], pins[step])
+    line = @line_by_ends.get_or_insert((min(from, to), max(from, to)), @lines.size)
+    if line == @lines.size {
+      @lines.push(Segment { label: "{stroke.label}#{step}", from, to })
+      @strokes_along.push([])
+    }
+
+    @strokes_along[line].push(@strokes.size)
+    sides.push(if @lines[line].from == from { left_side(line) } else { right_side(line) })
+  }
+
+  is_bent = pins.any(pin => geometry.turn(stroke.from, stroke.to, pin) != :straight)
+  @strokes.push(Stroke { label: stroke.label, sides, is_bent })
 }
 
 // A stroke's remaining lines, from its start to its end. Returns none if no stroke has that label.
@@ -143,4 +201,33 @@ pub fn Sketch.erase_stroke(edit self, label: Str) -> List<ErasedLine> fails Unkn
   }
 
   erased
+}
+
+// The claims above are written in these terms.
+
+pub spec fn is_repeated(label: Str, strokes: [Segment]) -> Bool {
+  any j, later in strokes {
+    later.label == label and any i in 0..j { strokes[i].label == label }
+  }
+}
+
+pub spec fn Sketch.has_stroke(self, label: Str) -> Bool { @stroke_by_label.has(label) }
+
+// A stroke's remaining lines, from its start to its end, each turned to point along it.
+pub spec fn Sketch.course(self, label: Str) -> [Segment] {
+  number = @stroke_by_label.get(label) else return []
+  @strokes[number].sides
+    .map(side => turned(side, @drawing.segments))
+    .filter(line => @drawing.line_by_label.has(line.label))
+}
+
+// Whether the lines lead without a break from the stroke's start to its end, and some point of the
+// stroke rounds to each junction on the way. A stroke with no length has no lines.
+pub spec fn is_chain_of(lines: [Segment], stroke: Segment) -> Bool {
+  if stroke.from == stroke.to { return lines.size == 0 }
+  lines.size > 0
+    and lines[0].from == stroke.from
+    and lines[lines.size - 1].to == stroke.to
+    and (every at in 1..lines.size { lines[at - 1].to == lines[at].from })
+    and every line in lines { rounding.rounds_to(stroke.from, stroke.to, line.to) }
 }
