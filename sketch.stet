@@ -18,7 +18,10 @@ pub type Sketch {
   strokes_along: List<List<Int>>,
 }
   claim are_labeled(@strokes, @stroke_by_label)
-  claim are_along(@strokes, @drawing.segments.size)
+  claim @strokes_along.size == @drawing.segments.size and are_along(@strokes, @strokes_along)
+  claim every _, number in @stroke_by_label {
+    is_listed(number, @strokes[number].sides, @strokes_along)
+  }
 
 // `sides` has the side of each line that's on the stroke's left, from its start to its end. It
 // keeps those that were erased.
@@ -95,12 +98,14 @@ data Cut {
 }
 
 fn cut_into_lines(strokes: [Segment], all_pins: [List<Point>]) -> Cut {
+  claim result.is_traced()
   claim result.strokes.size == strokes.size and every number, stroke in result.strokes {
     stroke.label == strokes[number].label and follows(stroke.sides, all_pins[number], result.lines)
   }
 
   var cut = Cut {}
   for number, stroke in strokes {
+    invariant cut.is_traced()
     invariant cut.is_indexed() and cut.strokes.size == number
     invariant every i, done in cut.strokes {
       i < all_pins.size
@@ -116,8 +121,8 @@ fn cut_into_lines(strokes: [Segment], all_pins: [List<Point>]) -> Cut {
 
 // No two lines get the same label, since what follows a label's last # is always the step's number.
 fn Cut.add_stroke(edit self, stroke: Segment, pins: [Point]) {
-  proved require @is_indexed()
-  claim @is_indexed() and (old @lines).is_prefix_of(@lines)
+  proved require @is_indexed() and @is_traced()
+  claim @is_indexed() and @is_traced() and (old @lines).is_prefix_of(@lines)
   claim @strokes.size == old @strokes.size + 1 and (old @strokes).is_prefix_of(@strokes)
   claim @strokes.last() is some(added)
     and added.label == stroke.label
@@ -126,6 +131,21 @@ fn Cut.add_stroke(edit self, stroke: Segment, pins: [Point]) {
   var sides = List<Side>()
   for step in 1..pins.size {
     invariant @is_indexed() and (old @lines).is_prefix_of(@lines)
+    invariant @strokes_along.size == @lines.size and is_listed(@strokes.size, sides, @strokes_along)
+    invariant every line, along in old @strokes_along {
+      every number in along { @strokes_along[line].has(number) }
+    }
+
+    invariant every line, along in @strokes_along {
+      every number in along {
+        if number == @strokes.size {
+          has_line(sides, line)
+        } else {
+          0 <= number < @strokes.size and has_line(@strokes[number].sides, line)
+        }
+      }
+    }
+
     invariant sides.size == step - 1
       and every at, side in sides { leads(side, pins[at], pins[at + 1], @lines) }
 
@@ -146,23 +166,50 @@ fn Cut.add_stroke(edit self, stroke: Segment, pins: [Point]) {
 
 // A stroke's remaining lines, from its start to its end. Returns none if no stroke has that label.
 pub fn Sketch.stroke(self, label: Str) -> List<Step>? {
+  claim (result is not none) == @has_stroke(label)
+  claim if result is some(steps) {
+    steps.size == @course(label).size
+      and every at, line in @course(label) { steps[at].is_along(line, @drawing) }
+  }
+
   number = try @stroke_by_label.get(label)
-  @strokes[number].sides.filter_map(side => @drawing.step_along(side))
+  @strokes[number].sides
+    .filter(side => @drawing.line_by_label.has(@drawing.segments[line_of(side)].label))
+    .map(side => @drawing.step_along(side))
 }
 
-// Returns none if the side's line was erased.
-fn Drawing.step_along(self, side: Side) -> Step? {
-  line = @segments[line_of(side)].label
-  if not @line_by_label.has(line) { return none }
+fn Drawing.step_along(self, side: Side) -> Step {
+  claim if 0 <= side < 2 * @segments.size and @line_by_label.has(@segments[side / 2].label) {
+    result.is_along(turned(side, @segments), self)
+  }
+
   Step {
-    line,
+    line: @segments[line_of(side)].label,
     sides: Sides { left: @regions.face_of[side], right: @regions.face_of[opposite(side)] },
   }
 }
 
 // Returns none if no line has that label.
 pub fn Sketch.line(self, label: Str) -> Line? {
+  claim (result is none) == (@drawing.sides(label) is none)
+  claim if result is some(found) {
+    any line in @drawing.lines() {
+      line.label == label and line.from == found.from and line.to == found.to
+    }
+  }
+
+  claim if result is some(found) {
+    every stroke: Text { found.strokes.has(stroke) == @runs_along(stroke, label) }
+  }
+
   line = try @drawing.line_by_label.get(label)
+  prove every stroke: Text {
+    @runs_along(stroke, label)
+      == (@stroke_by_label.get(stroke) is some(number) and @strokes_along[line].has(number))
+  } by {
+    course_has_line(self, stroke, line)
+  }
+
   segment = @drawing.segments[line]
   strokes = @strokes_along[line]
     .map(number => @strokes[number].label)
@@ -187,13 +234,14 @@ pub fn Sketch.erase_stroke(edit self, label: Str) -> List<ErasedLine> fails Unkn
   number = @stroke_by_label.swap_remove(label) else fail UnknownStroke { label }
   var erased = List<ErasedLine>()
   for side in @strokes[number].sides {
-    // Erased strokes are only dropped from the end of a list. That's enough to tell whether any
-    // remain, and doesn't take a search each time that one of a line's many strokes goes.
-    edit along = @strokes_along[line_of(side)]
-    while along.last() is some(last) and not @stroke_by_label.has(@strokes[last].label) {
-      along.pop()
+    invariant identical(@drawing.segments, old @drawing.segments)
+    invariant @strokes_along.size == @drawing.segments.size and are_along(@strokes, @strokes_along)
+    invariant every _, other in @stroke_by_label {
+      is_listed(other, @strokes[other].sides, @strokes_along)
     }
 
+    edit along = @strokes_along[line_of(side)]
+    drop_erased(edit along, @strokes, @stroke_by_label)
     if not along.is_empty() { continue }
     line = @drawing.segments[line_of(side)].label
     outcome = @drawing.erase(line) catch _ { continue }  // It was erased by itself before.
@@ -201,6 +249,19 @@ pub fn Sketch.erase_stroke(edit self, label: Str) -> List<ErasedLine> fails Unkn
   }
 
   erased
+}
+
+// Drops erased strokes from the end of a line's list, which leaves it empty if none remain. Taking
+// each out as it's erased would be slow where many strokes run together.
+fn drop_erased(edit along: List<Int>, strokes: [Stroke], stroke_by_label: Map<Text, Int>) {
+  claim along.is_prefix_of(old along)
+  claim every at in along.size..old along.size {
+    strokes.get((old along)[at]) is some(stroke) and not stroke_by_label.has(stroke.label)
+  }
+
+  claim if along.last() is some(last) { stroke_by_label.has(strokes[last].label) }
+
+  while along.last() is some(last) and not stroke_by_label.has(strokes[last].label) { along.pop() }
 }
 
 // The claims above are written in these terms.
@@ -217,8 +278,22 @@ pub spec fn Sketch.has_stroke(self, label: Str) -> Bool { @stroke_by_label.has(l
 pub spec fn Sketch.course(self, label: Str) -> [Segment] {
   number = @stroke_by_label.get(label) else return []
   @strokes[number].sides
+    .filter(side => @drawing.line_by_label.has(@drawing.segments[side / 2].label))
     .map(side => turned(side, @drawing.segments))
-    .filter(line => @drawing.line_by_label.has(line.label))
+}
+
+pub spec fn Sketch.runs_along(self, stroke: Str, line: Str) -> Bool {
+  any each in @course(stroke) { each.label == line }
+}
+
+// Whether the line is one of the drawing's, perhaps turned round, and the step has the faces beside
+// it as it now points.
+pub spec fn Step.is_along(self, line: Segment, drawing: Drawing) -> Bool {
+  @line == line.label and any drawn in drawing.lines() {
+    (drawn == line and drawing.sides(@line) == @sides)
+      or (drawn == Segment { ..line, from: line.to, to: line.from }
+        and drawing.sides(@line) == Sides { left: @sides.right, right: @sides.left })
+  }
 }
 
 // Whether the lines lead without a break from the stroke's start to its end, and some point of the

@@ -11,9 +11,23 @@ spec fn are_labeled(strokes: [Stroke], stroke_by_label: Map<Text, Int>) -> Bool 
     }
 }
 
-spec fn are_along(strokes: [Stroke], line_count: Int) -> Bool {
-  every stroke in strokes {
-    every side in stroke.sides { 0 <= side < 2 * line_count }
+spec fn has_line(sides: [Side], line: Int) -> Bool {
+  any side in sides { side / 2 == line }
+}
+
+// Whether each stroke that's listed for a line runs along it.
+spec fn are_along(strokes: [Stroke], strokes_along: [List<Int>]) -> Bool {
+  every line, along in strokes_along {
+    every number in along {
+      0 <= number < strokes.size and has_line(strokes[number].sides, line)
+    }
+  }
+}
+
+// Whether a stroke is listed for each line that it runs along.
+spec fn is_listed(number: Int, sides: [Side], strokes_along: [List<Int>]) -> Bool {
+  every side in sides {
+    0 <= side < 2 * strokes_along.size and strokes_along[side / 2].has(number)
   }
 }
 
@@ -41,6 +55,22 @@ spec fn Cut.is_indexed(self) -> Bool {
       and (ends == (@lines[line].from, @lines[line].to)
         or ends == (@lines[line].to, @lines[line].from))
   }
+}
+
+spec fn Cut.is_traced(self) -> Bool {
+  @strokes_along.size == @lines.size
+    and are_along(@strokes, @strokes_along)
+    and every number, stroke in @strokes { is_listed(number, stroke.sides, @strokes_along) }
+}
+
+proof fn course_has_line(sketch: Sketch, stroke: Str, line: Int) {
+  require 0 <= line < sketch.drawing.segments.size
+
+  spec label = sketch.drawing.segments[line].label
+  claim sketch.runs_along(stroke, label)
+    == (sketch.drawing.line_by_label.has(label)
+      and sketch.stroke_by_label.get(stroke) is some(number)
+      and has_line(sketch.strokes[number].sides, line))
 }
 
 proof fn course_is_chain(sketch: Sketch, number: Int, stroke: Segment, pins: [Point]) {
