@@ -226,14 +226,66 @@ pub fn Sketch.bent_strokes(self) -> List<Text> {
 }
 
 // Erases a line from the drawing, and so from every stroke that runs along it.
-pub fn Sketch.erase(edit self, label: Str) -> Erased fails UnknownLine { @drawing.erase(label) }
+pub fn Sketch.erase(edit self, label: Str) -> Erased fails UnknownLine {
+  claim fails == ((old @drawing).sides(label) is none)
+  claim if fails { identical(self, old self) }
+  claim @drawing.lines() == (old @drawing).lines().filter(line => line.label != label)
+  claim if succeeds and (old @drawing).sides(label) is some(sides) { result.fits(sides) }
+  claim if succeeds {
+    every stroke: Text {
+      @has_stroke(stroke) == (old self).has_stroke(stroke)
+        and @course(stroke) == (old self).course(stroke).filter(line => line.label != label)
+    }
+  }
+
+  outcome = @drawing.erase(label)
+  prove every stroke: Text {
+    @course(stroke) == (old self).course(stroke).filter(line => line.label != label)
+  } by {
+    course_loses_line(old self, self, stroke, label)
+  }
+
+  outcome
+}
 
 // Erases a stroke's remaining lines from its start to its end, apart from those that another
 // remaining stroke runs along.
 pub fn Sketch.erase_stroke(edit self, label: Str) -> List<ErasedLine> fails UnknownStroke {
+  claim fails == not (old self).has_stroke(label)
+  claim if fails { identical(self, old self) }
+  claim not @has_stroke(label)
+
+  // No other stroke loses a line.
+  claim every other: Text {
+    other == label
+      or (@has_stroke(other) == (old self).has_stroke(other)
+        and @course(other) == (old self).course(other))
+  }
+
+  // The lines that only this stroke ran along are listed and gone, and no others are.
+  claim if succeeds {
+    every line: Text {
+      is_named = result.any(each => each.label == line)
+      is_named == (old self).runs_alone(label, line)
+        and (@drawing.sides(line) is none) == (is_named or (old @drawing).sides(line) is none)
+    }
+  }
+
   number = @stroke_by_label.swap_remove(label) else fail UnknownStroke { label }
   var erased = List<ErasedLine>()
-  for side in @strokes[number].sides {
+  for at, side in @strokes[number].sides {
+    invariant every name: Text {
+      erased.any(each => each.label == name)
+        == ((old @drawing.line_by_label).get(name) is some(line)
+          and has_line(@strokes[number].sides[..at], line)
+          and is_unused(line, @strokes, @stroke_by_label))
+    }
+
+    invariant every name: Text {
+      @drawing.line_by_label.has(name)
+        == ((old @drawing.line_by_label).has(name) and not erased.any(each => each.label == name))
+    }
+
     invariant identical(@drawing.segments, old @drawing.segments)
     invariant @strokes_along.size == @drawing.segments.size and are_along(@strokes, @strokes_along)
     invariant every _, other in @stroke_by_label {
@@ -242,10 +294,24 @@ pub fn Sketch.erase_stroke(edit self, label: Str) -> List<ErasedLine> fails Unkn
 
     edit along = @strokes_along[line_of(side)]
     drop_erased(edit along, @strokes, @stroke_by_label)
+    prove along.is_empty() == is_unused(side / 2, @strokes, @stroke_by_label)
     if not along.is_empty() { continue }
     line = @drawing.segments[line_of(side)].label
     outcome = @drawing.erase(line) catch _ { continue }  // It was erased by itself before.
     erased.push(ErasedLine { label: line, outcome })
+  }
+
+  prove every other: Text { other == label or @course(other) == (old self).course(other) } by {
+    if other != label { course_is_kept(old self, self, other) }
+  }
+
+  prove every name: Text {
+    (old self).runs_alone(label, name)
+      == ((old @drawing.line_by_label).get(name) is some(line)
+        and has_line(@strokes[number].sides, line)
+        and is_unused(line, @strokes, @stroke_by_label))
+  } by {
+    alone_is_unused(old self, @stroke_by_label, label, name)
   }
 
   erased
@@ -277,13 +343,16 @@ pub spec fn Sketch.has_stroke(self, label: Str) -> Bool { @stroke_by_label.has(l
 // A stroke's remaining lines, from its start to its end, each turned to point along it.
 pub spec fn Sketch.course(self, label: Str) -> [Segment] {
   number = @stroke_by_label.get(label) else return []
-  @strokes[number].sides
-    .filter(side => @drawing.line_by_label.has(@drawing.segments[side / 2].label))
-    .map(side => turned(side, @drawing.segments))
+  course_of(@strokes[number].sides, @drawing.segments, @drawing.line_by_label)
 }
 
 pub spec fn Sketch.runs_along(self, stroke: Str, line: Str) -> Bool {
   any each in @course(stroke) { each.label == line }
+}
+
+pub spec fn Sketch.runs_alone(self, stroke: Str, line: Str) -> Bool {
+  @runs_along(stroke, line)
+    and every other: Text { other == stroke or not @runs_along(other, line) }
 }
 
 // Whether the line is one of the drawing's, perhaps turned round, and the step has the faces beside

@@ -31,12 +31,25 @@ spec fn is_listed(number: Int, sides: [Side], strokes_along: [List<Int>]) -> Boo
   }
 }
 
+// Whether none of the strokes that remain runs along a line.
+spec fn is_unused(line: Int, strokes: [Stroke], stroke_by_label: Map<Text, Int>) -> Bool {
+  every _, number in stroke_by_label {
+    not (strokes.get(number) is some(stroke) and has_line(stroke.sides, line))
+  }
+}
+
 // A side's line, turned to have that side on its left.
 spec fn turned(side: Side, lines: [Segment]) -> Segment {
   require 0 <= side < 2 * lines.size
 
   line = lines[side / 2]
   if side % 2 == 0 { line } else { Segment { ..line, from: line.to, to: line.from } }
+}
+
+spec fn course_of(sides: [Side], lines: [Segment], line_by_label: Map<Text, Int>) -> [Segment] {
+  require every side in sides { 0 <= side < 2 * lines.size }
+
+  sides.filter(side => line_by_label.has(lines[side / 2].label)).map(side => turned(side, lines))
 }
 
 spec fn leads(side: Side, from: Point, to: Point, lines: [Segment]) -> Bool {
@@ -81,4 +94,105 @@ proof fn course_is_chain(sketch: Sketch, number: Int, stroke: Segment, pins: [Po
 
   prove sketch.course(stroke.label)
     == sketch.strokes[number].sides.map(side => turned(side, sketch.drawing.segments))
+}
+
+proof fn course_loses_line(before: Sketch, after: Sketch, stroke: Str, label: Str) {
+  require identical(after.strokes, before.strokes),
+    identical(after.stroke_by_label, before.stroke_by_label)
+  require identical(after.drawing.segments, before.drawing.segments)
+  require every name: Text {
+    after.drawing.line_by_label.has(name)
+      == (before.drawing.line_by_label.has(name) and name != label)
+  }
+
+  claim after.course(stroke) == before.course(stroke).filter(line => line.label != label)
+
+  if before.stroke_by_label.get(stroke) is some(number) {
+    (was, now) = (before.drawing.line_by_label, after.drawing.line_by_label)
+    without_line(before.strokes[number].sides, before.drawing.segments, was, now, label)
+  }
+}
+
+proof fn without_line(
+  sides: [Side],
+  lines: [Segment],
+  was: Map<Text, Int>,
+  now: Map<Text, Int>,
+  label: Str,
+) {
+  require every side in sides { 0 <= side < 2 * lines.size }
+  require every name: Text { now.has(name) == (was.has(name) and name != label) }
+  claim course_of(sides, lines, now)
+    == course_of(sides, lines, was).filter(line => line.label != label)
+
+  if sides.size > 0 {
+    without_line(sides[..sides.size - 1], lines, was, now, label)
+    last_side(sides, lines, was)
+    last_side(sides, lines, now)
+  }
+}
+
+proof fn last_side(sides: [Side], lines: [Segment], line_by_label: Map<Text, Int>) {
+  require sides.size > 0, every side in sides { 0 <= side < 2 * lines.size }
+
+  spec last = turned(sides[sides.size - 1], lines)
+  claim course_of(sides, lines, line_by_label)
+    == course_of(sides[..sides.size - 1], lines, line_by_label)
+      + if line_by_label.has(last.label) { [last] } else { [] }
+}
+
+proof fn course_is_kept(before: Sketch, after: Sketch, stroke: Str) {
+  require identical(after.strokes, before.strokes),
+    after.stroke_by_label.get(stroke) == before.stroke_by_label.get(stroke)
+  require identical(after.drawing.segments, before.drawing.segments)
+  require every line, segment in before.drawing.segments {
+    after.drawing.line_by_label.has(segment.label)
+        == before.drawing.line_by_label.has(segment.label)
+      or is_unused(line, after.strokes, after.stroke_by_label)
+  }
+
+  claim after.course(stroke) == before.course(stroke)
+
+  if before.stroke_by_label.get(stroke) is some(number) {
+    (was, now) = (before.drawing.line_by_label, after.drawing.line_by_label)
+    same_lines(before.strokes[number].sides, before.drawing.segments, was, now)
+  }
+}
+
+proof fn same_lines(sides: [Side], lines: [Segment], was: Map<Text, Int>, now: Map<Text, Int>) {
+  require every side in sides {
+    0 <= side < 2 * lines.size and now.has(lines[side / 2].label) == was.has(lines[side / 2].label)
+  }
+
+  claim course_of(sides, lines, now) == course_of(sides, lines, was)
+
+  if sides.size > 0 {
+    same_lines(sides[..sides.size - 1], lines, was, now)
+    last_side(sides, lines, was)
+    last_side(sides, lines, now)
+  }
+}
+
+// `others` is what remains of the sketch's strokes once the one with that label has gone.
+proof fn alone_is_unused(sketch: Sketch, others: Map<Text, Int>, label: Str, name: Str) {
+  require sketch.stroke_by_label.has(label)
+  require every other: Text {
+    others.get(other) == if other == label { none } else { sketch.stroke_by_label.get(other) }
+  }
+
+  spec sides = sketch.strokes[sketch.stroke_by_label[label]].sides
+  claim sketch.runs_alone(label, name)
+    == (sketch.drawing.line_by_label.get(name) is some(line)
+      and has_line(sides, line)
+      and is_unused(line, sketch.strokes, others))
+
+  if sketch.drawing.line_by_label.get(name) is some(line) {
+    prove every stroke: Text {
+      sketch.runs_along(stroke, name)
+        == (sketch.stroke_by_label.get(stroke) is some(number)
+          and has_line(sketch.strokes[number].sides, line))
+    } by {
+      course_has_line(sketch, stroke, line)
+    }
+  }
 }
