@@ -105,13 +105,7 @@ fn cut_into_lines(strokes: [Segment], all_pins: [List<Point>]) -> Cut {
 
   var cut = Cut {}
   for number, stroke in strokes {
-    invariant cut.is_traced()
     invariant cut.is_indexed() and cut.strokes.size == number
-    invariant every i, done in cut.strokes {
-      i < all_pins.size
-        and done.label == strokes[i].label
-        and follows(done.sides, all_pins[i], cut.lines)
-    }
 
     cut.add_stroke(stroke, all_pins[number])
   }

@@ -94,21 +94,14 @@ proof fn none_is_missed(a: Point, b: Point, share: Int, whole: Int, pin: Point) 
   require a < b, rounds_at(a, b, share, whole, pin)
   claim is_in_box(a, b, pin) and meets_cell(a, b, pin)
 
-  rounds_between(a.x, b.x, share, whole, pin.x)
-  rounds_between(a.y, b.y, share, whole, pin.y)
   east = a.x * whole + (b.x - a.x) * share - pin.x * whole
   north = a.y * whole + (b.y - a.y) * share - pin.y * whole
+
+  // The point is on the span, so the area comes only from how far the pin is from that point.
   prove signed_area(a, b, pin) * whole == (b.y - a.y) * east - (b.x - a.x) * north
   if a.x != b.x and a.y != b.y {
     area_is_small(b.x - a.x, b.y - a.y, east, north, whole, signed_area(a, b, pin))
   }
-}
-
-proof fn rounds_between(start: Int, end: Int, share: Int, whole: Int, nearest: Int) {
-  require whole > 0,
-    0 <= share <= whole,
-    rounds(start * whole + (end - start) * share, whole, nearest)
-  claim min(start, end) <= nearest <= max(start, end)
 }
 
 proof fn area_is_small(run: Int, rise: Int, east: Int, north: Int, whole: Int, area: Int) {

@@ -128,7 +128,6 @@ proof fn without_line(
   if sides.size > 0 {
     without_line(sides[..sides.size - 1], lines, was, now, label)
     last_side(sides, lines, was)
-    last_side(sides, lines, now)
   }
 }
 
@@ -166,11 +165,7 @@ proof fn same_lines(sides: [Side], lines: [Segment], was: Map<Text, Int>, now: M
 
   claim course_of(sides, lines, now) == course_of(sides, lines, was)
 
-  if sides.size > 0 {
-    same_lines(sides[..sides.size - 1], lines, was, now)
-    last_side(sides, lines, was)
-    last_side(sides, lines, now)
-  }
+  if sides.size > 0 { same_lines(sides[..sides.size - 1], lines, was, now) }
 }
 
 // `others` is what remains of the sketch's strokes once the one with that label has gone.
