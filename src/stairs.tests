@@ -10,6 +10,12 @@ test "spans that meet change places from one side of that x to the other" {
   expect is_under(falling, rising, Wall { x: 1, is_past: true })
 }
 
+test "a span that ends on another stays on its own side of it" {
+  (floor, wall) = (span((0, 0), (4, 0)), Wall { x: 2, is_past: false })
+  expect is_under(span((0, -1), (2, 0)), floor, wall)
+    and is_under(floor, span((0, 1), (2, 0)), wall)
+}
+
 test "heights are told apart across the whole range of Int" {
   (low, high) = (Int.min_value(), Int.max_value())
   (longer, shorter) = (span((low, low), (high, low + 1)), span((low, low), (high - 1, low + 1)))
