@@ -1,5 +1,5 @@
 # faces
-A Stet package that turns a heap of line segments, such as a floor plan or a parcel drawing, into the faces that they enclose. It says which face is on each side of every line, gives each face's outline, holes, area and neighbors, lists the loose lines, and merges faces when you erase a line.
+A Stet package that turns a heap of line segments, such as a floor plan or a parcel drawing, into the faces that they enclose. It says which face is on each side of every line, gives each face's outline, holes, area and neighbors, lists the loose lines, and merges faces when you erase a line. It takes either lines that meet only at their ends, or [strokes as people draw them](#strokes).
 
 Add it to your program, with this folder's path for DIR:
 
@@ -41,7 +41,7 @@ demo/main.stet is a longer example, with an island. To build and run it:
 ## Calls
 | Call | What it does |
 |-|-|
-| `assemble(segments)` | Returns a `Drawing`. It fails with a `Flaw`, which names the lines at fault, if a label is repeated, a line has no length, or two lines cross, overlap or meet partway along one of them. So split a wall where another meets it. |
+| `assemble(segments)` | Returns a `Drawing`. It fails with a `Flaw`, which names the lines at fault, if a label is repeated, a line has no length, or two lines cross, overlap or meet partway along one of them. So split a wall where another meets it, or use `assemble_strokes`. |
 | `sides(label)` | The ids of the faces on a line's `left` and `right`, as seen from its `from` end with y pointing up. |
 | `loose_lines()` | The lines with the same face on both sides: those that dangle, and those that tie an island to something else. |
 | `face(id)`, `faces()` | A face's `area`, `outline`, `holes`, `neighbors` (with the lines that they share) and `loose_lines`. `faces()` begins with the outside, whose id is `faces.outside`, and which has no area or outline. |
@@ -49,9 +49,66 @@ demo/main.stet is a longer example, with an island. To build and run it:
 | `erase(label)` | Removes a line, and returns `:merged(Merge { kept, absorbed })`, or `:loose(face)` if it separated nothing. The outside keeps its id, or else the larger face does, and no other id changes. It fails with `UnknownLine` if there's no such line. |
 | `segment_count()`, `bounded_face_count()`, `junction_count`, `piece_count` | The counts, as they are now. |
 
-Coordinates can be any Int, and nothing is rounded. An `Area` prints exactly, as in `7.5`, and has `to_float()`, and `doubled` for exact arithmetic. Outlines and holes are simple polygons with no loose lines in them. Outlines run counterclockwise, and holes clockwise.
+Coordinates can be any Int, and `assemble` rounds nothing. An `Area` prints exactly, as in `7.5`, and has `to_float()`, and `doubled` for exact arithmetic. Outlines and holes are simple polygons with no loose lines in them. Outlines run counterclockwise, and holes clockwise.
 
 A million segments take about a second to assemble, and about as long to report in full or to erase one by one. A program that did all three peaked at 800 MB.
+
+## Strokes
+`assemble_strokes` takes segments that may cross, overlap, repeat or end anywhere, and cuts them into lines. It returns a `Sketch`, whose `drawing` answers all the questions above.
+
+```stet
+import plans/faces { Point, Segment }
+
+fn stroke(label: Str, from: (Int, Int), to: (Int, Int)) -> Segment {
+  Segment { label, from: Point { x: from.0, y: from.1 }, to: Point { x: to.0, y: to.1 } }
+}
+
+fn main() {
+  var sketch = faces.assemble_strokes([
+    stroke("base", (0, 0), (100, 0)),
+    stroke("east", (100, 0), (100, 51)),
+    stroke("road", (0, 40), (100, 51)),
+    stroke("west", (0, 0), (0, 40)),
+    stroke("lot line", (30, 0), (30, 43)),  // This stops 0.3 short of the road.
+  ])
+
+  Console.print("bent: {sketch.bent_strokes().join(", ")}")  // bent: road
+  if sketch.stroke("road") is some(steps) {
+    Console.print(steps.map(step => step.line).join(", "))  // road#1, road#2
+  }
+
+  Console.print("{sketch.drawing.bounded_face_count()} lots")  // 2 lots
+  _ = sketch.erase_stroke("lot line")
+  Console.print("{sketch.drawing.bounded_face_count()} lot")  // 1 lot
+}
+```
+
+The *pins* are the strokes' ends, and the points where two strokes cross, rounded to the nearest whole x and y with halves going up. A stroke is run through every pin that some point of it rounds to, and each step from pin to pin is a line. Strokes that take the same step share one line, which has the direction and the label of the earliest, as in `road#2` for that stroke's second step. A stroke with no length has no lines.
+
+**Choose fine units,** such as millimeters and not meters. A stroke can move by half a unit in x and in y, so detail smaller than a unit can collapse: a thin room can vanish, and two walls can become one. Wider gaps stay open.
+
+| Call | What it does |
+|-|-|
+| `assemble_strokes(strokes)` | Returns a `Sketch`. It fails only if a label is repeated, with a `RepeatedStroke` that names it. |
+| `drawing` | The `Drawing` of the lines, as it is now. You can read it, but erase through the sketch. |
+| `stroke(label)` | A stroke's remaining lines from its start to its end. Each `Step` has the `line`'s label, and its `sides` as seen along this stroke. |
+| `line(label)` | A line's `from` and `to`, and the remaining `strokes` that run along it, in the order of the input. |
+| `bent_strokes()` | The remaining strokes that were run through a pin that isn't exactly on them, in the order of the input. |
+| `erase(label)` | Erases a line as a `Drawing` does, and takes it from every stroke. |
+| `erase_stroke(label)` | Erases a stroke, and those of its lines that no other remaining stroke runs along. It returns each one's `label` and `outcome`, from start to end, or fails with `UnknownStroke`. |
+
+`stroke` and `line` return none for an unknown or erased label. Nothing is rejoined, straightened or relabeled after an erasure.
+
+| Strokes | Lines | Time to assemble |
+|-|-|-|
+| 1,000 crossing 1,000 others, upright or slanted | 2 million | 3 to 4 s |
+| A million short ones, as small crosses | 2 million | 5 s |
+| A million short ones, scattered at random | 1.4 million | 7 to 12 s |
+| 100,000 long, parallel, slanted ones | 100,000 | 0.3 s, or 2 s if their ends are staggered |
+
+The largest took about 1.1 GB. Two shapes are much slower than their number of lines suggests, and both grow with the square of the number of strokes:
+- **Many strokes that cross at or near one point.** Every pair that crosses takes time, even if they all round to one pin. A star of 10,000 takes 4 s, so one of 100,000 would take about 7 minutes. Strokes that only end at one point are quick.
+- **Many strokes that share many lines,** because they overlap or run less than a unit apart. Every step of every stroke is kept. 5,000 staggered along one wall make 25 million steps, which take 2.5 s and 1.4 GB.
 
 ## What's proved
 These hold for any number of lines and any coordinates. They're about calls that return, and don't rule out a panic.
@@ -63,19 +120,31 @@ These hold for any number of lines and any coordinates. They're about calls that
 - **Reports.** `faces()` has each face once, in the order of their ids. A face's `neighbors` and `loose_lines` have just the lines that `sides` puts there, and its `area` is the one that `area(id)` gives. Neighbors are in the order of their ids, and holes in the order of their corners.
 - **Erasing.** Erasing a line removes it, and merges its two faces if they differ. The outside keeps its id, or else the larger face does, or the lower id in a tie. Every other line keeps its faces, apart from that merge, and every other face keeps its id and its area. A bounded merged face has the sum of the two areas. An unknown label is refused, and changes nothing.
 
-The claims are in faces.stet, and src/counts.stet defines a junction and a piece. A program that imports the package proves some of them again, which takes about a minute the first time.
+A sketch's drawing is made by `assemble` and changed only by `erase`, so all of that holds of its lines. These are proved of strokes:
+- **Refusals.** `assemble_strokes` fails exactly when a label is repeated, and names such a label.
+- **Chains.** As assembled, each stroke with length is one unbroken chain of lines from its start to its end, and some point of the stroke rounds to each junction on it. A stroke with no length has no lines. That the chain has every pin that it should, in order, is only tested.
+- **Rounding.** The test of whether a stroke rounds to a pin is exact, and so is the rounding of each crossing that's found.
+- **Tracing.** `stroke` answers for just the remaining strokes. It gives the remaining lines of the chain, with the faces that `sides` gives, swapped where the stroke runs against the line. `line` gives a line's ends, and just the strokes that have it.
+- **Erasing.** Erasing a line takes it from every stroke, and leaves their other lines. Erasing a stroke removes and lists just the lines that no other remaining stroke has, and leaves every other stroke its lines. An unknown label is refused, and changes nothing.
+
+The claims are in faces.stet, sketch.stet and src/rounding.stet, and src/counts.stet defines a junction and a piece. A program that imports the package proves some of them again, which takes about a minute the first time.
 
 ## What's checked on every call
 - `assemble` checks that bounded faces number segments minus junctions plus pieces, and would panic if they didn't. That it counts no piece twice is proved only from that check.
+- `assemble_strokes` checks that the lines that it has cut meet only at their ends, by giving them to `assemble`, and would panic if they didn't.
 - `face` checks that a bounded face has exactly one outline, and that the outside has none.
 - `area` checks that a bounded face's area is positive, and `erase` that a line between two faces has other lines at both ends.
 
 ## What's only tested
-- That no call panics, so that a good drawing really gets its faces. `to_float()` does panic on an `Area` of about 2^1023 or more, which you'd have to build yourself.
+- That no call panics, so that a good drawing really gets its faces, and strokes with different labels really are accepted. `to_float()` does panic on an `Area` of about 2^1023 or more, which you'd have to build yourself.
 - That each face is exactly one region of the plane. The proofs show that the lines are sorted around each junction and that a loop has one face all the way round, but have no notion of a region.
 - What's in a face's `outline` and `holes`, and that they're simple polygons which give its area.
 - How faces are numbered, and that they don't depend on the order or the direction of the lines.
 - That lists of labels are in the order of the input with no repeats, how areas and failures print, and that `to_float()` gives the nearest float.
+- That the pins are just the ends and the rounded crossings, and that a stroke goes through all that it rounds to, in order. So it's also only tested that the lines and faces don't depend on the strokes' order or direction.
+- The labels and directions of a sketch's lines, which strokes are bent, and the order and the outcomes in what `erase_stroke` returns.
 - That `face` allocates nothing for lines that were erased, and that erasing every line allocates no more than assembling did. The times above were measured by hand.
 
-Random drawings are compared, as assembled and as their lines are erased, with a slow model that floods the plane and walks no loops. Most are small, and a few have over a thousand junctions. Other tests shuffle and flip the lines, use the ends of Int's range, squash drawings to slivers, and try every three segments on a 3 by 3 grid. test/large.stet checks every line's faces, every ring and the counts in drawings of 200,000 segments, and hides clashes in one. slow/import.sh, which you run by hand, runs and proves the example above from another project.
+Random drawings are compared, as assembled and as their lines are erased, with a slow model that floods the plane and walks no loops. Most are small, and a few have over a thousand junctions. Other tests shuffle and flip the lines, use the ends of Int's range, squash drawings to slivers, and try every three segments on a 3 by 3 grid. test/large.stet checks every line's faces, every ring and the counts in drawings of 200,000 segments, and hides clashes in one.
+
+Random strokes, up to the ends of Int's range, are compared as assembled and after each erasure with a slow model that tries every pair and every pin. Every three strokes on a 4 by 3 grid are assembled. test/large_strokes.stet checks the counts in heaps of up to a million strokes, and prints their times. slow/import.sh, which you run by hand, runs and proves the examples above from another project.
