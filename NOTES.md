@@ -1,7 +1,7 @@
 # Notes
 
 ## Open questions about the spec
-None.
+- Should clearing slivers be independent of the input's order? The ticket gives a tie between a sliver's longest lines to the first in the input, so reordering the input can send that sliver to another neighbor. Rules 7 and 10 are read as being about assembling, and not about which lines a later call erases, since the ids that erasing a stroke leaves already depend on its direction. Breaking the tie by the lines' ends would make clearing independent too.
 
 ## Rules that must always hold
 1. Every line has exactly one face on each side, counting the outside, and is reported as loose just when both are the same.
@@ -14,6 +14,9 @@ None.
 8. Strokes with different labels are always accepted, and their lines meet only at their ends, so every rule about faces holds of them.
 9. As assembled, each stroke with length is one unbroken chain of lines from its start to its end, and no junction on the chain is over half a unit, in x or y, from some one point of the stroke.
 10. Where the strokes' lines lie, and the faces' ids and areas, don't depend on the strokes' order or direction.
+11. After slivers are cleared, no bounded face is under the limit, so clearing again with that limit changes nothing.
+12. Clearing never makes one face of two bounded faces that were each at or over the limit.
+13. After clearing, the total bounded area is as before, less the slivers that the outside absorbed.
 
 ## Other rules that a user would notice
 - Bounded faces are numbered from 1 by their least corner (by x, and then y), and from south to north where they share it. An absorbed face's id is never used again, so ids have gaps after a merge.
@@ -40,3 +43,9 @@ None.
 - Erasing a line takes it from every stroke that runs along it. A stroke that has lost all its lines remains until it's erased itself.
 - Erasing a stroke erases its remaining lines from start to end, apart from those that another remaining stroke runs along. Nothing is rejoined or straightened afterward.
 - If several labels are repeated, the one that's named is the first to come a second time.
+
+### Slivers
+- A sliver is a bounded face whose area, without its holes, is under the limit. The smallest goes first, or the lowest id among equals.
+- It merges with the face across its longest line, which may be the outside, another sliver or an island in it. Loose lines don't count, lengths are compared exactly, and a tie goes to the first in the input.
+- Every line between the two faces is erased, in the order of the input, and no other line is. A merged face that's still under the limit is a sliver too.
+- Clearing erases no stroke, even one that it leaves with no lines.
