@@ -4,10 +4,11 @@
 //     sides = drawing.sides("north wall")
 //
 // For strokes that may cross, overlap or end anywhere, see `assemble_strokes` in sketch.stet.
+// To merge away hairline faces, see `clear_slivers` in slivers.stet.
 
 pub module
 
-part sketch, src/drawing_laws, src/sketch_laws
+part sketch, slivers, src/drawing_laws, src/sketch_laws
 
 import ./src/area
 import ./src/counts

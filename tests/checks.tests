@@ -1,7 +1,8 @@
 // Expectations that several tests share.
 
 import faces {
-  Drawing, Face, FaceId, Line, Neighbor, Point, Ring, Segment, Sides, Sketch, assemble, outside,
+  Drawing, ErasedLine, Face, FaceId, Line, Merge, Neighbor, Point, Ring, Segment, Sides, Sketch,
+  assemble, outside,
 }
 import ./model
 import ./stroke_model { Model }
@@ -133,6 +134,10 @@ pub fn steps_of(sketch: Sketch, label: Str) -> List<(Text, FaceId, FaceId)> {
 
 pub fn traced(from: (Int, Int), to: (Int, Int), strokes: List<Text>) -> Line {
   Line { from: Point { x: from.0, y: from.1 }, to: Point { x: to.0, y: to.1 }, strokes }
+}
+
+pub fn merged(label: Str, kept: Int, absorbed: Int) -> ErasedLine {
+  ErasedLine { label, outcome: :merged(Merge { kept, absorbed }) }
 }
 
 // Expects the sketch to have just the model's lines and strokes, with the faces that its drawing

@@ -2,13 +2,9 @@ import faces {
   ErasedLine, Merge, Segment, UnknownLine, UnknownStroke, assemble, assemble_strokes, outside,
 }
 import random
-import ./checks { area_text, expect_traced_like_model, steps_of, traced }
+import ./checks { area_text, expect_traced_like_model, merged, steps_of, traced }
 import ./sketches { Stroke, four_rooms, odd_labels, scribble, segment, segments_of, two_parcels }
 import ./stroke_model { Model }
-
-fn merged(label: Str, kept: Int, absorbed: Int) -> ErasedLine {
-  ErasedLine { label, outcome: :merged(Merge { kept, absorbed }) }
-}
 
 test "erasing a stroke erases its lines from start to end" {
   var sketch = assemble_strokes(four_rooms())

@@ -1,0 +1,130 @@
+import big
+import faces { Area, Drawing, ErasedLine, FaceId, Segment, assemble, outside }
+import ./checks { area_text, merged }
+import ./sketches { box, segment }
+
+fn halves(count: u64) -> Area { Area { doubled: big.Nat.from_u64(count) } }
+
+fn whole(count: u64) -> Area { halves(2 * count) }
+
+fn loose(labels: [Str], face: FaceId) -> List<ErasedLine> {
+  labels.map(label => ErasedLine { label, outcome: :loose(face) })
+}
+
+fn areas(drawing: Drawing) -> List<(FaceId, Text)> {
+  drawing.faces().filter_map(face => (face.id, (try face.area).text()))
+}
+
+test "a drawing with no bounded faces has no slivers" {
+  var drawing = assemble(box("w", 0, 0, 1, 1)[..each(0..4)].list())
+  before = drawing.faces()
+  expect drawing.clear_slivers(whole(100)).is_empty() and drawing.faces() == before
+}
+
+test "islands are cleared smallest first" {
+  var drawing = assemble(
+    box("w", 0, 0, 20, 20) + [
+      segment("p1", (5, 5), (9, 5)),
+      segment("p2", (9, 5), (5, 8)),
+      segment("p3", (5, 8), (5, 5)),
+      segment("q1", (30, 0), (33, 0)),
+      segment("q2", (33, 0), (30, 1)),
+      segment("q3", (30, 1), (30, 0)),
+    ]
+  )
+
+  expect areas(drawing) == [(1, "394"), (2, "6"), (3, "1.5")]
+  expect drawing.clear_slivers(whole(10))
+    == [merged("q1", outside, 3)].list()
+      + loose(["q2", "q3"], outside)
+      + [merged("p1", 1, 2)]
+      + loose(["p2", "p3"], 1)
+  expect drawing.segment_count() == 4 and areas(drawing) == [(1, "400")]
+}
+
+fn side_by_side() -> List<Segment> {
+  [
+    segment("mid", (0, 0), (100, 0)),
+    segment("nw", (0, 0), (40, 1)),
+    segment("ne", (40, 1), (100, 0)),
+    segment("sw", (0, 0), (30, -2)),
+    segment("se", (30, -2), (100, 0)),
+  ]
+}
+
+test "two slivers that together reach the limit stay as one face" {
+  var drawing = assemble(side_by_side())
+  expect areas(drawing) == [(1, "100"), (2, "50")]
+  expect drawing.clear_slivers(whole(150)) == [merged("mid", 1, 2)]
+  expect areas(drawing) == [(1, "150")]
+}
+
+test "two slivers that together are under the limit are a sliver too" {
+  var drawing = assemble(side_by_side())
+  limit = each(halves(301), Area { doubled: big.Nat.from_u64(1).shl(5000) })
+  expect drawing.clear_slivers(limit)
+    == [merged("mid", 1, 2), merged("nw", outside, 1)].list() + loose(["ne", "sw", "se"], outside)
+  expect drawing.segment_count() == 0
+}
+
+test "lengths that barely differ are told apart" {
+  m = 9_000_000_000_000_000_000
+  var drawing = assemble([
+    segment("low", (-m, 0), (m, 0)),
+    segment("mid", (-m, 0), (m, 1)),
+    segment("top", (-m, 0), (m, 10)),
+    segment("e1", (m, 0), (m, 1)),
+    segment("e2", (m, 1), (m, 10)),
+  ])
+
+  expect areas(drawing) == [(1, "9000000000000000000"), (2, "81000000000000000000")]
+  expect drawing.clear_slivers(whole(u64(m) + 1)) == [merged("mid", 2, 1)]
+  expect areas(drawing) == [(2, "90000000000000000000")]
+}
+
+test "of equal slivers, the lowest id goes first" {
+  var drawing = assemble(box("c", 4, 0, 5, 1) + box("a", 0, 0, 1, 1) + box("b", 2, 0, 3, 1))
+  expect drawing.clear_slivers(whole(2)).filter(line => line.outcome is :merged(_))
+    == [merged("a0", outside, 1), merged("b0", outside, 2), merged("c0", outside, 3)]
+}
+
+test "of equally long lines, the first in the input decides" {
+  (west, east) = (segment("west", (0, 0), (0, 9)), segment("east", (1, 0), (1, 9)))
+  rest = [
+    segment("south", (0, 0), (1, 0)),
+    segment("north", (0, 9), (1, 9)),
+    segment("sw", (0, 0), (-4, 4)),
+    segment("nw", (0, 9), (-4, 4)),
+    segment("se", (1, 0), (5, 4)),
+    segment("ne", (1, 9), (5, 4)),
+  ]
+
+  (first, second, kept) = each((west, east, 1), (east, west, 3))
+  var drawing = assemble([first, second].list() + rest)
+  expect drawing.clear_slivers(whole(10)) == [merged(first.label, kept, 2)]
+}
+
+test "a loose line doesn't count, however long it is" {
+  var drawing = assemble([segment("stub", (0, 0), (9, 9))].list() + box("w", 0, 0, 10, 10))
+  expect drawing.clear_slivers(whole(101))
+    == [merged("w0", outside, 1)].list() + loose(["w1", "w2", "w3"], outside)
+  expect drawing.loose_lines() == ["stub"]
+}
+
+test "a thin frame can go to the island that it surrounds" {
+  frame = [
+    segment("f0", (0, 0), (5, 0)),
+    segment("f1", (5, 0), (10, 0)),
+    segment("f2", (10, 0), (10, 5)),
+    segment("f3", (10, 5), (10, 10)),
+    segment("f4", (10, 10), (5, 10)),
+    segment("f5", (5, 10), (0, 10)),
+    segment("f6", (0, 10), (0, 5)),
+    segment("f7", (0, 5), (0, 0)),
+  ]
+
+  var drawing = assemble(box("p", 1, 1, 9, 9) + frame)
+  expect drawing.clear_slivers(whole(37))
+    == [merged("p0", 2, 1)].list() + loose(["p1", "p2", "p3"], 2)
+  expect area_text(drawing, 2) == "100"
+}
