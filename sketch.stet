@@ -324,6 +324,12 @@ fn drop_erased(edit along: List<Int>, strokes: [Stroke], stroke_by_label: Map<Te
   while along.last() is some(last) and not stroke_by_label.has(strokes[last].label) { along.pop() }
 }
 
+// Clears the drawing's slivers. Each erased line is taken from every stroke that runs along it, and
+// no stroke is erased.
+pub fn Sketch.clear_slivers(edit self, limit: Area) -> List<ErasedLine> {
+  @drawing.clear_slivers(limit)
+}
+
 // The claims above are written in these terms.
 
 pub spec fn is_repeated(label: Str, strokes: [Segment]) -> Bool {

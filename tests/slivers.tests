@@ -1,7 +1,7 @@
 import big
-import faces { Area, Drawing, ErasedLine, FaceId, Segment, assemble, outside }
-import ./checks { area_text, merged }
-import ./sketches { box, segment }
+import faces { Area, Drawing, ErasedLine, FaceId, Segment, assemble, assemble_strokes, outside }
+import ./checks { area_text, merged, steps_of }
+import ./sketches { box, compass_box, segment }
 
 fn halves(count: u64) -> Area { Area { doubled: big.Nat.from_u64(count) } }
 
@@ -127,4 +127,52 @@ test "a thin frame can go to the island that it surrounds" {
   expect drawing.clear_slivers(whole(37))
     == [merged("p0", 2, 1)].list() + loose(["p1", "p2", "p3"], 2)
   expect area_text(drawing, 2) == "100"
+}
+
+fn lots() -> List<Segment> {
+  compass_box("r", 0, 0, 100, 60) + [
+    segment("a", (0, 20), (100, 20)),
+    segment("b", (0, 20), (40, 21)),
+    segment("c", (40, 21), (100, 20)),
+    segment("d", (40, 21), (40, 60)),
+  ]
+}
+
+test "a face that's just at the limit isn't a sliver" {
+  var sketch = assemble_strokes(lots())
+  before = sketch.drawing.faces()
+  expect areas(sketch.drawing) == [(1, "2000"), (2, "50"), (3, "1580"), (4, "2370")]
+  expect sketch.clear_slivers(whole(each(50, 0))).is_empty()
+  expect sketch.drawing.faces() == before and sketch.drawing.segment_count() == 11
+}
+
+test "a sliver goes, and the stroke that lost its only line remains" {
+  var sketch = assemble_strokes(lots())
+  expect sketch.clear_slivers(halves(101)) == [merged("a#1", 1, 2)]
+  expect areas(sketch.drawing) == [(1, "2050"), (3, "1580"), (4, "2370")]
+  expect sketch.drawing.loose_lines().is_empty() and steps_of(sketch, "a").is_empty()
+  expect sketch.clear_slivers(halves(101)).is_empty()
+}
+
+test "every line between the two faces goes, and no other" {
+  var sketch = assemble_strokes(lots() + [segment("t", (30, 10), (30, 20))])
+  expect sketch.clear_slivers(whole(51)) == [merged("a#1", 1, 2)].list() + loose(["a#2"], 1)
+  expect steps_of(sketch, "t") == [("t#1", 1, 1)]
+  drawing = sketch.drawing
+  expect (drawing.segment_count(), drawing.junction_count, drawing.piece_count) == (11, 10, 2)
+}
+
+test "the longest line decides, and not the longest border" {
+  ticks = [segment("t", (30, 10), (30, 20)), segment("u", (60, 10), (60, 20))]
+  var sketch = assemble_strokes(lots() + ticks)
+  expect sketch.clear_slivers(whole(51)) == [merged("c#1", 4, 2)]
+  expect areas(sketch.drawing) == [(1, "2000"), (3, "1580"), (4, "2420")]
+}
+
+test "a cleared line is taken from every stroke that ran along it" {
+  var sketch = assemble_strokes(lots() + [segment("again", (120, 20), (0, 20))])
+  expect sketch.clear_slivers(whole(51)) == [merged("a#1", 1, 2)]
+  expect sketch.line("a#1") is none and steps_of(sketch, "again") == [("again#1", 0, 0)]
+  expect sketch.erase_stroke("a").is_empty()
+  expect sketch.erase_stroke("again") == loose(["again#1"], outside)
 }
