@@ -149,3 +149,19 @@ pub fn two_parcels() -> List<Segment> {
 pub fn odd_labels() -> List<Segment> {
   [segment("a", (0, 0), (4, 0)), segment("a#1", (6, 0), (2, 0)), segment("dot", (1, 0), (1, 0))]
 }
+
+// Rows of square parcels, 1000 wide and turned off the axes. Each is drawn whole, and its corners
+// are up to a unit out in x and in y.
+pub fn parcels(seed: u64, across: Int) -> List<Segment> {
+  var rng = random.new(seed), strokes = List<Segment>()
+  for at in 0..across * across {
+    (i, j) = (at / across, at % across)
+    corners = [(i, j), (i + 1, j), (i + 1, j + 1), (i, j + 1)].map(((u, v)) => {
+      (800 * u - 600 * v + rng.below(3) - 1, 600 * u + 800 * v + rng.below(3) - 1)
+    })
+
+    strokes += polygon("parcel {at}.", corners)
+  }
+
+  strokes
+}
