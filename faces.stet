@@ -8,7 +8,7 @@
 
 pub module
 
-part sketch, slivers, src/drawing_laws, src/sketch_laws
+part sketch, slivers, src/drawing_laws, src/sketch_laws, src/sliver_laws
 
 import ./src/area
 import ./src/counts

@@ -43,16 +43,59 @@ fn goes_first(a: Sliver, b: Sliver) -> Bool {
 
 // The face across the longest line that isn't loose, or across the first of several such lines.
 fn Drawing.across_longest_line(self, face: FaceId) -> FaceId {
+  claim any line in 0..@segments.size {
+    @is_longest_of(face, line) and @beyond(face, @segments[line].label) == result
+  }
+
   borders = @regions.by_face[face].sides.keys().filter(side => @face_beyond(side) != face)
   longest = borders.max_by(side => (@segments[line_of(side)].length_key(), -side))
     else panic("a bounded face has an outline")
+  proof side_is_beside(self, face, longest)
+  prove every side in borders {
+    0 <= side < 2 * @segments.size and outranks(@segments, longest / 2, side / 2)
+  } by {
+    side_is_beside(self, face, side)
+  }
+
+  prove every at, rival in @segments {
+    if @is_border(face, rival.label) { borders.has(2 * at) or borders.has(2 * at + 1) }
+  } by {
+    line_has_side(self, face, at)
+  }
+
+  prove @is_longest_of(face, longest / 2)
   @face_beyond(longest)
 }
 
 // The numbers of the lines between two faces, in order. It only looks through the first face.
 fn Drawing.lines_between(self, face: FaceId, other: FaceId) -> List<Int> {
+  proved require face != other
+  claim every line: Int {
+    result.has(line)
+      == (0 <= line < @segments.size and @beyond(face, @segments[line].label) == other)
+  }
+
+  claim every at in 1..result.size { result[at - 1] < result[at] }
+
   sides = @regions.by_face[face].sides
-  sides.filter_map(side => if @face_beyond(side) == other { line_of(side) } else { none }).sorted()
+  shared = sides.keys().filter(side => @face_beyond(side) == other).sorted()
+  prove every at in 1..shared.size { shared[at - 1] < shared[at] }
+  prove every side in shared {
+    0 <= side < 2 * @segments.size
+      and @beyond(face, @segments[side / 2].label) == other
+      and @regions.face_of.get(side) == face
+      and @regions.face_of.get(opposite(side)) == other
+  } by {
+    side_is_beside(self, face, side)
+  }
+
+  prove every at, line in @segments {
+    if @beyond(face, line.label) == other { shared.has(2 * at) or shared.has(2 * at + 1) }
+  } by {
+    line_has_side(self, face, at)
+  }
+
+  shared.map(line_of)
 }
 
 fn Drawing.face_beyond(self, side: Side) -> FaceId { @regions.face_of[opposite(side)] }

@@ -45,15 +45,29 @@ pub fn turn(a: Point, b: Point, c: Point) -> Turn {
   if by_way_of_b > direct { :left } else if by_way_of_b < direct { :right } else { :straight }
 }
 
+pub spec fn Segment.squared_length(self) -> Int {
+  (@to.x - @from.x) * (@to.x - @from.x) + (@to.y - @from.y) * (@to.y - @from.y)
+}
+
 // Orders segments by their lengths. The square of a length can be too large for an i128, so this
 // is how many fours are in it, and what's left over.
 pub fn Segment.length_key(self) -> (i128, i128) {
+  claim never panics
+  claim 4 * result.0 + result.1 == @squared_length() and 0 <= result.1 < 4
+
   (run, rise) = ((i128(@to.x) - @from.x).abs(), (i128(@to.y) - @from.y).abs())
   (fours_in_square(run) + fours_in_square(rise), run % 2 + rise % 2)
 }
 
 // What's left over is 1 if n is odd, and otherwise 0.
-fn fours_in_square(n: i128) -> i128 { (n / 2) * ((n + 1) / 2) }
+fn fours_in_square(n: i128) -> i128 {
+  proved require 0 <= n < 1 << 64
+  claim never panics
+  claim 4 * result + n % 2 == n * n and 0 <= result < 1 << 126
+
+  prove 0 <= (n / 2) * ((n + 1) / 2) <= (n / 2) * (1 << 63)
+  (n / 2) * ((n + 1) / 2)
+}
 
 // The ways in which two segments can meet other than end to end.
 pub type Clash =
