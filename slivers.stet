@@ -9,29 +9,78 @@ data Sliver { face: FaceId, area: Area }
 // Merges each sliver, smallest first, with the face across its longest line, by erasing every line
 // between the two. Returns those lines in the order that they were erased.
 pub fn Drawing.clear_slivers(edit self, limit: Area) -> List<ErasedLine> {
-  var queue = Heap.of(@regions.by_face.filter_map((face, _) => @sliver(face, limit)), goes_first)
-  var erased = List<ErasedLine>()
+  // No sliver is left, and if there was none then nothing changes.
+  claim not @has_sliver(limit)
+  claim (old self).has_sliver(limit) or (result.is_empty() and identical(self, old self))
+  claim @spares_others(old self, limit)
+  claim @is_left_by(old self, result)
+
+  var queue = @queue_slivers(limit), erased = List<ErasedLine>()
+  proof nothing_is_erased(self)
 
   // The smallest sliver joins the outside, or a face that's at least as large. So its area doubles
   // before its sides are looked through again, which can happen at most 129 times.
-  while queue.pop(goes_first) is some(sliver) {
-    if @area(sliver.face) != sliver.area { continue }  // It has merged since it was queued.
-    other = @across_longest_line(sliver.face)
-    kept = @regions.survivor(sliver.face, other)
-    for line in @lines_between(sliver.face, other) {
-      label = @segments[line].label
-      outcome = @erase(label) catch _ { panic("a face's lines haven't been erased") }
-      erased.push(ErasedLine { label, outcome })
-    }
+  while @next_sliver(edit queue, limit) is some(face) {
+    invariant @is_queued(queue.items(), limit, outside)
+    invariant (old self).has_sliver(limit) or (erased.is_empty() and identical(self, old self))
+    invariant @spares_others(old self, limit)
+    invariant @is_left_by(old self, erased)
 
-    if @sliver(kept, limit) is some(merged) { queue.push(merged, goes_first) }
+    other = @across_longest_line(face)
+    kept = @regions.survivor(face, other)
+    spec (before, waiting) = (self, queue.items())
+    @erase_between(face, other, edit erased)
+    prove @spares_others(old self, limit)
+    prove @is_queued(queue.items(), limit, kept)
+    @queue_if_sliver(edit queue, kept, limit)
   }
 
   erased
 }
 
+fn Drawing.queue_slivers(self, limit: Area) -> Heap<Sliver> {
+  claim @is_queued(result.items(), limit, outside)
+
+  slivers = @regions.by_face.keys().filter_map(face => @sliver(face, limit))
+  proof slivers_can_be_ordered(slivers)
+  Heap.of(slivers, goes_first)
+}
+
+fn Drawing.queue_if_sliver(self, edit queue: Heap<Sliver>, face: FaceId, limit: Area) {
+  proved require @is_queued(queue.items(), limit, face)
+  claim @is_queued(queue.items(), limit, outside)
+
+  sliver = @sliver(face, limit) else return
+  proof slivers_can_be_ordered(queue.items() + [sliver])
+  queue.push(sliver, goes_first)
+}
+
+// Takes the smallest sliver from the queue, passing over any face that has merged since it was
+// queued.
+fn Drawing.next_sliver(self, edit queue: Heap<Sliver>, limit: Area) -> FaceId? {
+  proved require @is_queued(queue.items(), limit, outside)
+  claim (result is not none) == @has_sliver(limit)
+  claim if result is some(face) { @is_first_sliver(face, limit) }
+  claim @is_queued(queue.items(), limit, result else outside)
+
+  loop {
+    invariant @is_queued(queue.items(), limit, outside)
+
+    proof slivers_can_be_ordered(queue.items())
+    sliver = try queue.pop(goes_first)
+    if @area(sliver.face) is some(now) and now.doubled.compare(sliver.area.doubled) == 0 {
+      return sliver.face
+    }
+  }
+}
+
 // Returns none if the face isn't a sliver.
 fn Drawing.sliver(self, face: FaceId, limit: Area) -> Sliver? {
+  claim (result is not none) == @is_sliver(face, limit)
+  claim if result is some(found) {
+    found.face == face and found.area.doubled.value() == @doubled_area(face)
+  }
+
   size = try @area(face)
   if size.doubled.compare(limit.doubled) < 0 { Sliver { face, area: size } } else { none }
 }
@@ -39,6 +88,38 @@ fn Drawing.sliver(self, face: FaceId, limit: Area) -> Sliver? {
 fn goes_first(a: Sliver, b: Sliver) -> Bool {
   order = a.area.doubled.compare(b.area.doubled)
   order < 0 or (order == 0 and a.face < b.face)
+}
+
+// Erases every line between two neighbors, in order, and adds those to the list.
+fn Drawing.erase_between(edit self, face: FaceId, other: FaceId, edit erased: List<ErasedLine>) {
+  proved require face != other and any line in @segments { @beyond(face, line.label) == other }
+  claim @is_merger_of(old self, face, other)
+  claim every start: Drawing {
+    if (old self).is_left_by(start, old erased) { @is_left_by(start, erased) }
+  }
+
+  lines = @lines_between(face, other)
+  for at, line in lines {
+    invariant identical(@segments, old @segments)
+    invariant if at == 0 { identical(self, old self) } else { @is_merger_of(old self, face, other) }
+    invariant at == 0 or every i in at..lines.size {
+      @sides(@segments[lines[i]].label) is some(sides) and sides.is_loose()
+    }
+
+    invariant every start: Drawing {
+      if (old self).is_left_by(start, old erased) { @is_left_by(start, erased) }
+    }
+
+    spec (before, earlier) = (self, erased)
+    label = @segments[line].label
+    outcome = @erase(label) catch _ { panic("a face's lines haven't been erased") }
+    erased.push(ErasedLine { label, outcome })
+    prove every start: Drawing {
+      if before.is_left_by(start, earlier) { @is_left_by(start, erased) }
+    } by {
+      one_more_erasure(start, before, self, earlier, erased[earlier.size])
+    }
+  }
 }
 
 // The face across the longest line that isn't loose, or across the first of several such lines.
@@ -99,3 +180,56 @@ fn Drawing.lines_between(self, face: FaceId, other: FaceId) -> List<Int> {
 }
 
 fn Drawing.face_beyond(self, side: Side) -> FaceId { @regions.face_of[opposite(side)] }
+
+// The claims of `clear_slivers` are written in these terms.
+
+pub spec fn Drawing.is_sliver(self, face: FaceId, limit: Area) -> Bool {
+  face != outside and @has_face(face) and @doubled_area(face) < limit.doubled.value()
+}
+
+pub spec fn Drawing.has_sliver(self, limit: Area) -> Bool {
+  any face: FaceId { @is_sliver(face, limit) }
+}
+
+// Whether each face that wasn't a sliver still has its id, and is no smaller. Then no two of those
+// have ended up as one.
+pub spec fn Drawing.spares_others(self, before: Drawing, limit: Area) -> Bool {
+  every face: FaceId {
+    if face != outside and before.has_face(face) and not before.is_sliver(face, limit) {
+      @has_face(face) and @doubled_area(face) >= before.doubled_area(face)
+    }
+  }
+}
+
+// Whether this is what those erasures leave of an earlier drawing. Just the listed lines are gone,
+// and the others are where they were, between the faces that theirs have become.
+pub spec fn Drawing.is_left_by(self, before: Drawing, erased: [ErasedLine]) -> Bool {
+  opaque
+
+  @lines() == before.lines().filter(line => not names(erased, line.label))
+    and (every line in erased { before.sides(line.label) is not none })
+    and (every label: Text {
+      @sides(label)
+        == if before.sides(label) is some(sides) and not names(erased, label) {
+          some(Sides { left: fate(erased, sides.left), right: fate(erased, sides.right) })
+        } else {
+          none
+        }
+    })
+    and every face: FaceId {
+      @has_face(face) == (before.has_face(face) and fate(erased, face) == face)
+        and (not before.has_face(face) or @has_face(fate(erased, face)))
+    }
+}
+
+pub spec fn names(erased: [ErasedLine], label: Str) -> Bool {
+  any line in erased { line.label == label }
+}
+
+// The face that a face has become, after those erasures.
+pub spec fn fate(erased: [ErasedLine], face: FaceId) -> FaceId {
+  claim result == face or Int.min_value() <= result <= Int.max_value()
+
+  last = erased.last() else return face
+  last.outcome.face_after(fate(erased[..erased.size - 1], face))
+}
