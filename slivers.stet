@@ -15,6 +15,9 @@ pub fn Drawing.clear_slivers(edit self, limit: Area) -> List<ErasedLine> {
   claim @spares_others(old self, limit)
   claim @is_left_by(old self, result)
 
+  // No area is lost, apart from what the outside absorbed.
+  claim @total_area() == (old self).total_area() - (old self).area_ending_in(outside, result)
+
   var queue = @queue_slivers(limit), erased = List<ErasedLine>()
   proof nothing_is_erased(self)
 
@@ -35,6 +38,7 @@ pub fn Drawing.clear_slivers(edit self, limit: Area) -> List<ErasedLine> {
     @queue_if_sliver(edit queue, kept, limit)
   }
 
+  proof area_is_kept(old self, self, erased)
   erased
 }
 
@@ -202,7 +206,8 @@ pub spec fn Drawing.spares_others(self, before: Drawing, limit: Area) -> Bool {
 }
 
 // Whether this is what those erasures leave of an earlier drawing. Just the listed lines are gone,
-// and the others are where they were, between the faces that theirs have become.
+// and the others are where they were, between the faces that theirs have become. A bounded face has
+// the area of all those that became it.
 pub spec fn Drawing.is_left_by(self, before: Drawing, erased: [ErasedLine]) -> Bool {
   opaque
 
@@ -216,10 +221,31 @@ pub spec fn Drawing.is_left_by(self, before: Drawing, erased: [ErasedLine]) -> B
           none
         }
     })
+    and (every face: FaceId {
+      face == outside or @doubled_area(face) == before.area_ending_in(face, erased)
+    })
     and every face: FaceId {
       @has_face(face) == (before.has_face(face) and fate(erased, face) == face)
         and (not before.has_face(face) or @has_face(fate(erased, face)))
     }
+}
+
+// Twice the area of all the bounded faces.
+pub spec fn Drawing.total_area(self) -> Int {
+  @regions.by_face.keys().sum(face => @bounded_area(face))
+}
+
+// Twice the area of the bounded faces that those erasures make part of the given face.
+pub spec fn Drawing.area_ending_in(self, face: FaceId, erased: [ErasedLine]) -> Int {
+  @area_among(@regions.by_face.keys(), face, erased)
+}
+
+spec fn Drawing.area_among(self, ids: [FaceId], face: FaceId, erased: [ErasedLine]) -> Int {
+  ids.sum(id => if fate(erased, id) == face { @bounded_area(id) } else { 0 })
+}
+
+spec fn Drawing.bounded_area(self, face: FaceId) -> Int {
+  if face == outside { 0 } else { @doubled_area(face) }
 }
 
 pub spec fn names(erased: [ErasedLine], label: Str) -> Bool {

@@ -83,7 +83,25 @@ spec fn Drawing.is_merger_of(self, before: Drawing, a: FaceId, b: FaceId) -> Boo
   }
 }
 
-proof fn nothing_is_erased(drawing: Drawing) { claim drawing.is_left_by(drawing, []) }
+proof fn nothing_is_erased(drawing: Drawing) {
+  claim drawing.is_left_by(drawing, [])
+
+  // These steps keep the search short.
+  prove every face: FaceId {
+    drawing.area_ending_in(face, []) == drawing.bounded_area(face)
+  } by {
+    each_is_itself(drawing, drawing.regions.by_face.keys(), face)
+  }
+}
+
+proof fn each_is_itself(drawing: Drawing, ids: [FaceId], face: FaceId) {
+  require ids.all_distinct(id => id)
+  decreases ids.size
+  claim drawing.area_among(ids, face, [])
+    == if ids.has(face) { drawing.bounded_area(face) } else { 0 }
+
+  if ids.size > 0 { each_is_itself(drawing, ids[..ids.size - 1], face) }
+}
 
 proof fn one_more_erasure(
   start: Drawing,
@@ -104,6 +122,12 @@ proof fn one_more_erasure(
     after.has_face(face) == (before.has_face(face) and line.outcome.face_after(face) == face)
   }
 
+  require every face: FaceId {
+    if after.has_face(face) and face != outside {
+      after.doubled_area(face) == before.doubled_area(face) + line.outcome.area_gained(before, face)
+    }
+  }
+
   claim after.is_left_by(start, erased + [line])
 
   prove every face: FaceId {
@@ -115,6 +139,11 @@ proof fn one_more_erasure(
   }
 
   one_more_name(start.lines(), erased, line)
+  prove every face: FaceId {
+    face == outside or after.doubled_area(face) == start.area_ending_in(face, erased + [line])
+  } by {
+    one_more_merge(start, start.regions.by_face.keys(), face, erased, line)
+  }
 }
 
 proof fn one_more_name(lines: [Segment], erased: [ErasedLine], line: ErasedLine) {
@@ -127,4 +156,64 @@ proof fn one_more_name(lines: [Segment], erased: [ErasedLine], line: ErasedLine)
   }
 
   if lines.size > 0 { one_more_name(lines[..lines.size - 1], erased, line) }
+}
+
+proof fn one_more_merge(
+  start: Drawing,
+  ids: [FaceId],
+  face: FaceId,
+  erased: [ErasedLine],
+  line: ErasedLine,
+) {
+  require if line.outcome is :merged(merge) { merge.kept != merge.absorbed }
+  decreases ids.size
+  claim start.area_among(ids, face, erased + [line]) == match line.outcome {
+    :merged(merge) if face == merge.absorbed => 0
+    :merged(merge) if face == merge.kept =>
+      start.area_among(ids, face, erased) + start.area_among(ids, merge.absorbed, erased)
+    else => start.area_among(ids, face, erased)
+  }
+
+  if ids.last() is some(id) {
+    prove fate(erased + [line], id) == line.outcome.face_after(fate(erased, id))
+    one_more_merge(start, ids[..ids.size - 1], face, erased, line)
+  }
+}
+
+proof fn area_is_kept(before: Drawing, after: Drawing, erased: [ErasedLine]) {
+  require after.is_left_by(before, erased)
+  claim after.total_area() == before.total_area() - before.area_ending_in(outside, erased)
+
+  (ids, ends) = (before.regions.by_face.keys(), after.regions.by_face.keys())
+  prove every id in ids { before.has_face(id) and after.has_face(fate(erased, id)) }
+  each_ends_once(before, ids, ends, erased)
+  if ends.find(outside) is some(at) {
+    sum_differs_at(
+      ends,
+      at,
+      face => after.bounded_area(face),
+      face => before.area_among(ids, face, erased),
+    )
+  }
+}
+
+// Adding up by where the faces end counts each of them once.
+proof fn each_ends_once(before: Drawing, ids: [FaceId], ends: [FaceId], erased: [ErasedLine]) {
+  require ends.all_distinct(face => face), every id in ids { ends.has(fate(erased, id)) }
+  decreases ids.size
+  claim ends.sum(face => before.area_among(ids, face, erased))
+    == ids.sum(id => before.bounded_area(id))
+
+  if ids.last() is some(last) {
+    rest = ids[..ids.size - 1]
+    each_ends_once(before, rest, ends, erased)
+    if ends.find(fate(erased, last)) is some(at) {
+      sum_differs_at(
+        ends,
+        at,
+        face => before.area_among(ids, face, erased),
+        face => before.area_among(rest, face, erased),
+      )
+    }
+  }
 }
