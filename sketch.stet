@@ -327,7 +327,25 @@ fn drop_erased(edit along: List<Int>, strokes: [Stroke], stroke_by_label: Map<Te
 // Clears the drawing's slivers. Each erased line is taken from every stroke that runs along it, and
 // no stroke is erased.
 pub fn Sketch.clear_slivers(edit self, limit: Area) -> List<ErasedLine> {
-  @drawing.clear_slivers(limit)
+  claim not @drawing.has_sliver(limit)
+  claim (old @drawing).has_sliver(limit) or (result.is_empty() and identical(self, old self))
+  claim @drawing.spares_others(old @drawing, limit) and @drawing.is_left_by(old @drawing, result)
+  claim @drawing.total_area()
+    == (old @drawing).total_area() - (old @drawing).area_ending_in(outside, result)
+  claim every stroke: Text {
+    @has_stroke(stroke) == (old self).has_stroke(stroke)
+      and @course(stroke)
+        == (old self).course(stroke).filter(line => not has_label(result, line.label))
+  }
+
+  erased = @drawing.clear_slivers(limit)
+  prove every stroke: Text {
+    @course(stroke) == (old self).course(stroke).filter(line => not has_label(erased, line.label))
+  } by {
+    course_loses_lines(old self, self, stroke, erased)
+  }
+
+  erased
 }
 
 // The claims above are written in these terms.

@@ -211,11 +211,11 @@ pub spec fn Drawing.spares_others(self, before: Drawing, limit: Area) -> Bool {
 pub spec fn Drawing.is_left_by(self, before: Drawing, erased: [ErasedLine]) -> Bool {
   opaque
 
-  @lines() == before.lines().filter(line => not names(erased, line.label))
+  @lines() == before.lines().filter(line => not has_label(erased, line.label))
     and (every line in erased { before.sides(line.label) is not none })
     and (every label: Text {
       @sides(label)
-        == if before.sides(label) is some(sides) and not names(erased, label) {
+        == if before.sides(label) is some(sides) and not has_label(erased, label) {
           some(Sides { left: fate(erased, sides.left), right: fate(erased, sides.right) })
         } else {
           none
@@ -248,7 +248,7 @@ spec fn Drawing.bounded_area(self, face: FaceId) -> Int {
   if face == outside { 0 } else { @doubled_area(face) }
 }
 
-pub spec fn names(erased: [ErasedLine], label: Str) -> Bool {
+pub spec fn has_label(erased: [ErasedLine], label: Str) -> Bool {
   any line in erased { line.label == label }
 }
 

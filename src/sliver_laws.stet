@@ -135,7 +135,7 @@ proof fn one_more_erasure(
   }
 
   prove every label: Text {
-    names(erased + [line], label) == (names(erased, label) or label == line.label)
+    has_label(erased + [line], label) == (has_label(erased, label) or label == line.label)
   }
 
   one_more_name(start.lines(), erased, line)
@@ -148,11 +148,13 @@ proof fn one_more_erasure(
 
 proof fn one_more_name(lines: [Segment], erased: [ErasedLine], line: ErasedLine) {
   decreases lines.size
-  claim lines.filter(each => not names(erased + [line], each.label))
-    == lines.filter(each => not names(erased, each.label)).filter(each => each.label != line.label)
+  claim lines.filter(each => not has_label(erased + [line], each.label))
+    == lines
+      .filter(each => not has_label(erased, each.label))
+      .filter(each => each.label != line.label)
 
   prove every label: Text {
-    names(erased + [line], label) == (names(erased, label) or label == line.label)
+    has_label(erased + [line], label) == (has_label(erased, label) or label == line.label)
   }
 
   if lines.size > 0 { one_more_name(lines[..lines.size - 1], erased, line) }
@@ -215,5 +217,46 @@ proof fn each_ends_once(before: Drawing, ids: [FaceId], ends: [FaceId], erased: 
         face => before.area_among(rest, face, erased),
       )
     }
+  }
+}
+
+proof fn course_loses_lines(before: Sketch, after: Sketch, stroke: Str, erased: [ErasedLine]) {
+  require identical(after.strokes, before.strokes),
+    identical(after.stroke_by_label, before.stroke_by_label)
+  require identical(after.drawing.segments, before.drawing.segments)
+  require after.drawing.is_left_by(before.drawing, erased)
+  claim after.course(stroke)
+    == before.course(stroke).filter(line => not has_label(erased, line.label))
+
+  if before.stroke_by_label.get(stroke) is some(number) {
+    (was, now) = (before.drawing.line_by_label, after.drawing.line_by_label)
+    prove every name: Text {
+      now.has(name) == (was.has(name) and not has_label(erased, name))
+    } by {
+      prove now.has(name) == (after.drawing.sides(name) is not none)
+    }
+
+    without_lines(before.strokes[number].sides, before.drawing.segments, was, now, erased)
+  }
+}
+
+proof fn without_lines(
+  sides: [Side],
+  lines: [Segment],
+  was: Map<Text, Int>,
+  now: Map<Text, Int>,
+  erased: [ErasedLine],
+) {
+  require every side in sides { 0 <= side < 2 * lines.size }
+  require every name: Text {
+    now.has(name) == (was.has(name) and not has_label(erased, name))
+  }
+
+  claim course_of(sides, lines, now)
+    == course_of(sides, lines, was).filter(line => not has_label(erased, line.label))
+
+  if sides.size > 0 {
+    without_lines(sides[..sides.size - 1], lines, was, now, erased)
+    last_side(sides, lines, was)
   }
 }
