@@ -24,17 +24,13 @@ pub fn Drawing.clear_slivers(edit self, limit: Area) -> List<ErasedLine> {
   // The smallest sliver joins the outside, or a face that's at least as large. So its area doubles
   // before its sides are looked through again, which can happen at most 129 times.
   while @next_sliver(edit queue, limit) is some(face) {
-    invariant @is_queued(queue.items(), limit, outside)
-    invariant (old self).has_sliver(limit) or (erased.is_empty() and identical(self, old self))
+    // The drawing is what the erasures so far have left, and its slivers are all waiting.
+    invariant @is_left_by(old self, erased) and @is_queued(queue.items(), limit, outside)
     invariant @spares_others(old self, limit)
-    invariant @is_left_by(old self, erased)
 
     other = @across_longest_line(face)
     kept = @regions.survivor(face, other)
-    spec (before, waiting) = (self, queue.items())
     @erase_between(face, other, edit erased)
-    prove @spares_others(old self, limit)
-    prove @is_queued(queue.items(), limit, kept)
     @queue_if_sliver(edit queue, kept, limit)
   }
 
@@ -55,7 +51,6 @@ fn Drawing.queue_if_sliver(self, edit queue: Heap<Sliver>, face: FaceId, limit: 
   claim @is_queued(queue.items(), limit, outside)
 
   sliver = @sliver(face, limit) else return
-  proof slivers_can_be_ordered(queue.items() + [sliver])
   queue.push(sliver, goes_first)
 }
 
@@ -112,6 +107,11 @@ fn Drawing.erase_between(edit self, face: FaceId, other: FaceId, edit erased: Li
 
     invariant every start: Drawing {
       if (old self).is_left_by(start, old erased) { @is_left_by(start, erased) }
+    }
+
+    // The later lines have other labels, so this erasure leaves them.
+    prove every i in at + 1..lines.size {
+      line < lines[i] and @segments[lines[i]].label != @segments[line].label
     }
 
     spec (before, earlier) = (self, erased)

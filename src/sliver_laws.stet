@@ -153,10 +153,6 @@ proof fn one_more_name(lines: [Segment], erased: [ErasedLine], line: ErasedLine)
       .filter(each => not has_label(erased, each.label))
       .filter(each => each.label != line.label)
 
-  prove every label: Text {
-    has_label(erased + [line], label) == (has_label(erased, label) or label == line.label)
-  }
-
   if lines.size > 0 { one_more_name(lines[..lines.size - 1], erased, line) }
 }
 
@@ -177,7 +173,6 @@ proof fn one_more_merge(
   }
 
   if ids.last() is some(id) {
-    prove fate(erased + [line], id) == line.outcome.face_after(fate(erased, id))
     one_more_merge(start, ids[..ids.size - 1], face, erased, line)
   }
 }
