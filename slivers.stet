@@ -133,7 +133,7 @@ fn Drawing.across_longest_line(self, face: FaceId) -> FaceId {
   }
 
   borders = @regions.by_face[face].sides.keys().filter(side => @face_beyond(side) != face)
-  longest = borders.max_by(side => (@segments[line_of(side)].length_key(), -side))
+  longest = borders.max_by(side => (geometry.length_key(@segments[line_of(side)]), -side))
     else panic("a bounded face has an outline")
   proof side_is_beside(self, face, longest)
   prove every side in borders {

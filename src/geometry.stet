@@ -51,11 +51,11 @@ pub spec fn Segment.squared_length(self) -> Int {
 
 // Orders segments by their lengths. The square of a length can be too large for an i128, so this
 // is how many fours are in it, and what's left over.
-pub fn Segment.length_key(self) -> (i128, i128) {
+pub fn length_key(line: Segment) -> (i128, i128) {
   claim never panics
-  claim 4 * result.0 + result.1 == @squared_length() and 0 <= result.1 < 4
+  claim 4 * result.0 + result.1 == line.squared_length() and 0 <= result.1 < 4
 
-  (run, rise) = ((i128(@to.x) - @from.x).abs(), (i128(@to.y) - @from.y).abs())
+  (run, rise) = ((i128(line.to.x) - line.from.x).abs(), (i128(line.to.y) - line.from.y).abs())
   (fours_in_square(run) + fours_in_square(rise), run % 2 + rise % 2)
 }
 

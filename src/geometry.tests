@@ -32,7 +32,7 @@ test "segments that meet end to end, or not at all, don't clash" {
   expect clash(a, b, point(5, 0), point(5, 1)) is none
 }
 
-fn key_of(from: Point, to: Point) -> (i128, i128) { Segment { label: "", from, to }.length_key() }
+fn key_of(from: Point, to: Point) -> (i128, i128) { length_key(Segment { label: "", from, to }) }
 
 test "lengths are told apart by a single unit in their squares" {
   origin = point(0, 0)
