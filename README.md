@@ -1,5 +1,5 @@
 # faces
-A Stet package that turns a heap of line segments, such as a floor plan or a parcel drawing, into the faces that they enclose. It says which face is on each side of every line, gives each face's outline, holes, area and neighbors, lists the loose lines, and merges faces when you erase a line. It takes either lines that meet only at their ends, or [strokes as people draw them](#strokes).
+A Stet package that turns a heap of line segments, such as a floor plan or a parcel drawing, into the faces that they enclose. It says which face is on each side of every line, gives each face's outline, holes, area and neighbors, lists the loose lines, and merges faces when you erase a line. It takes either lines that meet only at their ends, or [strokes as people draw them](#strokes), and can [clear away slivers](#slivers).
 
 Add it to your program, with this folder's path for DIR:
 
@@ -47,6 +47,7 @@ demo/main.stet is a longer example, with an island. To build and run it:
 | `face(id)`, `faces()` | A face's `area`, `outline`, `holes`, `neighbors` (with the lines that they share) and `loose_lines`. `faces()` begins with the outside, whose id is `faces.outside`, and which has no area or outline. |
 | `area(id)`, `has_face(id)` | Quick answers that don't trace the face. |
 | `erase(label)` | Removes a line, and returns `:merged(Merge { kept, absorbed })`, or `:loose(face)` if it separated nothing. The outside keeps its id, or else the larger face does, and no other id changes. It fails with `UnknownLine` if there's no such line. |
+| `clear_slivers(limit)` | Merges away every bounded face whose area is under the limit. See [Slivers](#slivers). |
 | `segment_count()`, `bounded_face_count()`, `junction_count`, `piece_count` | The counts, as they are now. |
 
 Coordinates can be any Int, and `assemble` rounds nothing. An `Area` prints exactly, as in `7.5`, and has `to_float()`, and `doubled` for exact arithmetic. Outlines and holes are simple polygons with no loose lines in them. Outlines run counterclockwise, and holes clockwise.
@@ -96,6 +97,7 @@ The *pins* are the strokes' ends, and the points where two strokes cross, rounde
 | `bent_strokes()` | The remaining strokes that were run through a pin that isn't exactly on them, in the order of the input. |
 | `erase(label)` | Erases a line as a `Drawing` does, and takes it from every stroke. |
 | `erase_stroke(label)` | Erases a stroke, and those of its lines that no other remaining stroke runs along. It returns each one's `label` and `outcome`, from start to end, or fails with `UnknownStroke`. |
+| `clear_slivers(limit)` | Clears slivers as a `Drawing` does, and takes each erased line from every stroke. No stroke is erased, even one that's left with no lines. |
 
 `stroke` and `line` return none for an unknown or erased label. Nothing is rejoined, straightened or relabeled after an erasure.
 
@@ -110,6 +112,46 @@ The largest took about 1.1 GB. Two shapes are much slower than their number of l
 - **Many strokes that cross at or near one point.** Every pair that crosses takes time, even if they all round to one pin. A star of 10,000 takes 4 s, so one of 100,000 would take about 7 minutes. Strokes that only end at one point are quick.
 - **Many strokes that share many lines,** because they overlap or run less than a unit apart. Every step of every stroke is kept. 5,000 staggered along one wall make 25 million steps, which take 2.5 s and 1.4 GB.
 
+## Slivers
+Where parcels are each drawn whole, their shared edges rarely agree to the unit, and hairline faces appear between them. `clear_slivers(limit)` clears those from a `Drawing` or a `Sketch`. A *sliver* is a bounded face whose area is under the limit. The limit is an `Area`, which you build from twice its value, so that halves are exact.
+
+```stet
+import big
+import plans/faces { Area, Point, Segment }
+
+fn parcel(name: Str, corners: [(Int, Int)]) -> List<Segment> {
+  points = corners.map(((x, y)) => Point { x, y })
+  List.filled_by(points.size, at => {
+    Segment { label: "{name} {at + 1}", from: points[at], to: points[(at + 1) % points.size] }
+  })
+}
+
+fn main() {
+  south = parcel("south", [(0, 0), (100, 0), (100, 20), (0, 20)])
+  north = parcel("north", [(0, 20), (40, 21), (100, 20), (100, 60), (0, 60)])
+  var sketch = faces.assemble_strokes(south + north)
+  Console.print("{sketch.drawing.bounded_face_count()} faces")  // 3 faces
+
+  limit = Area { doubled: big.Nat.from_u64(201) }  // This is an area of 100.5.
+  for line in sketch.clear_slivers(limit) {
+    Console.print("erased {line.label}")  // erased south 3#1
+  }
+
+  Console.print("{sketch.drawing.bounded_face_count()} faces")  // 2 faces
+}
+```
+
+**A real face that's under the limit goes too.** Only its area counts, and not its shape, so choose a limit no larger than your smallest real face.
+
+While there's a sliver, the call:
+1. Takes the smallest, or the lowest id among equals.
+2. Finds the longest line between it and another face. Of equally long lines it takes the first in the input, so there the order of the input can decide which face gains the sliver.
+3. Erases every line between those two faces, in the order of the input. The other face may be the outside, or another sliver. If the merged face is still under the limit, it's a sliver too.
+
+It never fails, and returns each erased line's `label` and `outcome`, in the order erased. Nothing is moved or rejoined, so a line that ended on an erased one can be left loose.
+
+A million lines take up to about 3 s to clear, in grids, fans, rooms full of specks, and rooms that merge over and over, with limits from 1 to 2^200.
+
 ## What's proved
 These hold for any number of lines and any coordinates. They're about calls that return, and don't rule out a panic.
 - **Refusals.** `assemble` accepts a drawing exactly when its labels differ, each line has some length, and no two lines share a point other than an end of both. A `Flaw` is true of the lines that it names, down to the kind of clash and which line came first. A clash is only reported if no label is repeated and every line has some length.
@@ -119,6 +161,8 @@ These hold for any number of lines and any coordinates. They're about calls that
 - **Areas.** As assembled, a bounded face's area is exactly the shoelace sum over the lines that `sides` puts beside it.
 - **Reports.** `faces()` has each face once, in the order of their ids. A face's `neighbors` and `loose_lines` have just the lines that `sides` puts there, and its `area` is the one that `area(id)` gives. Neighbors are in the order of their ids, and holes in the order of their corners.
 - **Erasing.** Erasing a line removes it, and merges its two faces if they differ. The outside keeps its id, or else the larger face does, or the lower id in a tie. Every other line keeps its faces, apart from that merge, and every other face keeps its id and its area. A bounded merged face has the sum of the two areas. An unknown label is refused, and changes nothing.
+- **Clearing slivers.** Afterward no bounded face is under the limit, and if none was, nothing changes and the list is empty. Each bounded face that was at or over the limit keeps its id and doesn't shrink, so no two of those end up as one. The total bounded area is as before, less that of the faces that ended in the outside. Just the listed lines are gone, and the others keep their ends and their faces, apart from the listed merges.
+- **Choosing slivers and lines.** The searches for the smallest sliver, for its longest line, and for the lines between two faces are each exact, ties and order included. That clearing puts them together as the three steps above say is only tested.
 
 A sketch's drawing is made by `assemble` and changed only by `erase`, so all of that holds of its lines. These are proved of strokes:
 - **Refusals.** `assemble_strokes` fails exactly when a label is repeated, and names such a label.
@@ -126,25 +170,32 @@ A sketch's drawing is made by `assemble` and changed only by `erase`, so all of 
 - **Rounding.** The test of whether a stroke rounds to a pin is exact, and so is the rounding of each crossing that's found.
 - **Tracing.** `stroke` answers for just the remaining strokes. It gives the remaining lines of the chain, with the faces that `sides` gives, swapped where the stroke runs against the line. `line` gives a line's ends, and just the strokes that have it.
 - **Erasing.** Erasing a line takes it from every stroke, and leaves their other lines. Erasing a stroke removes and lists just the lines that no other remaining stroke has, and leaves every other stroke its lines. An unknown label is refused, and changes nothing.
+- **Clearing slivers.** Every stroke remains, and loses just the listed lines.
 
-The claims are in faces.stet, sketch.stet and src/rounding.stet, and src/counts.stet defines a junction and a piece. A program that imports the package proves some of them again, which takes about a minute the first time.
+The claims are in faces.stet, sketch.stet, slivers.stet and src/rounding.stet, and src/counts.stet defines a junction and a piece. A program that imports the package proves some of them again, which takes about a minute the first time.
 
 ## What's checked on every call
 - `assemble` checks that bounded faces number segments minus junctions plus pieces, and would panic if they didn't. That it counts no piece twice is proved only from that check.
 - `assemble_strokes` checks that the lines that it has cut meet only at their ends, by giving them to `assemble`, and would panic if they didn't.
 - `face` checks that a bounded face has exactly one outline, and that the outside has none.
 - `area` checks that a bounded face's area is positive, and `erase` that a line between two faces has other lines at both ends.
+- `clear_slivers` checks that each bounded face's area is positive, and that a sliver has a line that isn't loose.
 
 ## What's only tested
-- That no call panics, so that a good drawing really gets its faces, and strokes with different labels really are accepted. `to_float()` does panic on an `Area` of about 2^1023 or more, which you'd have to build yourself.
+- That no call panics, so that a good drawing really gets its faces, strokes with different labels really are accepted, and clearing slivers always finishes. `to_float()` does panic on an `Area` of about 2^1023 or more, which you'd have to build yourself.
 - That each face is exactly one region of the plane. The proofs show that the lines are sorted around each junction and that a loop has one face all the way round, but have no notion of a region.
 - What's in a face's `outline` and `holes`, and that they're simple polygons which give its area.
 - How faces are numbered, and that they don't depend on the order or the direction of the lines.
 - That lists of labels are in the order of the input with no repeats, how areas and failures print, and that `to_float()` gives the nearest float.
 - That the pins are just the ends and the rounded crossings, and that a stroke goes through all that it rounds to, in order. So it's also only tested that the lines and faces don't depend on the strokes' order or direction.
 - The labels and directions of a sketch's lines, which strokes are bent, and the order and the outcomes in what `erase_stroke` returns.
+- The order of what `clear_slivers` returns, and which face it names for a loose line.
 - That `face` allocates nothing for lines that were erased, and that erasing every line allocates no more than assembling did. The times above were measured by hand.
 
 Random drawings are compared, as assembled and as their lines are erased, with a slow model that floods the plane and walks no loops. Most are small, and a few have over a thousand junctions. Other tests shuffle and flip the lines, use the ends of Int's range, squash drawings to slivers, and try every three segments on a 3 by 3 grid. test/large.stet checks every line's faces, every ring and the counts in drawings of 200,000 segments, and hides clashes in one.
 
-Random strokes, up to the ends of Int's range, are compared as assembled and after each erasure with a slow model that tries every pair and every pin. Every three strokes on a 4 by 3 grid are assembled. test/large_strokes.stet checks the counts in heaps of up to a million strokes, and prints their times. slow/import.sh, which you run by hand, runs and proves the examples above from another project.
+Random strokes, up to the ends of Int's range, are compared as assembled and after each erasure with a slow model that tries every pair and every pin. Every three strokes on a 4 by 3 grid are assembled. test/large_strokes.stet checks the counts in heaps of up to a million strokes, and prints their times.
+
+Slivers are cleared from random drawings and strokes, with limits at and just over their faces' areas, and compared with a slow model that looks through every face and line at each step. test/large_slivers.stet clears drawings of a million lines, and prints their times.
+
+slow/import.sh, which you run by hand, runs and proves the examples above from another project.

@@ -23,3 +23,4 @@ try_example() {
 
 try_example 1 'left 2, right 1\nstub\nface 1 has area 15\n'
 try_example 2 'bent: road\nroad#1, road#2\n2 lots\n1 lot\n'
+try_example 3 '3 faces\nerased south 3#1\n2 faces\n'
