@@ -161,7 +161,7 @@ These hold for any number of lines and any coordinates. They're about calls that
 - **Areas.** As assembled, a bounded face's area is exactly the shoelace sum over the lines that `sides` puts beside it.
 - **Reports.** `faces()` has each face once, in the order of their ids. A face's `neighbors` and `loose_lines` have just the lines that `sides` puts there, and its `area` is the one that `area(id)` gives. Neighbors are in the order of their ids, and holes in the order of their corners.
 - **Erasing.** Erasing a line removes it, and merges its two faces if they differ. The outside keeps its id, or else the larger face does, or the lower id in a tie. Every other line keeps its faces, apart from that merge, and every other face keeps its id and its area. A bounded merged face has the sum of the two areas. An unknown label is refused, and changes nothing.
-- **Clearing slivers.** Afterward no bounded face is under the limit, and if none was, nothing changes and the list is empty. Each bounded face that was at or over the limit keeps its id and doesn't shrink, so no two of those end up as one. The total bounded area is as before, less that of the faces that ended in the outside. Just the listed lines are gone, and the others keep their ends and their faces, apart from the listed merges.
+- **Clearing slivers.** It never loops forever. Afterward no bounded face is under the limit, and if none was, nothing changes and the list is empty. Each bounded face that was at or over the limit keeps its id and doesn't shrink, so no two of those end up as one. The total bounded area is as before, less that of the faces that ended in the outside. Just the listed lines are gone, and the others keep their ends and their faces, apart from the listed merges.
 - **Choosing slivers and lines.** The searches for the smallest sliver, for its longest line, and for the lines between two faces are each exact, ties and order included. That clearing puts them together as the three steps above say is only tested.
 
 A sketch's drawing is made by `assemble` and changed only by `erase`, so all of that holds of its lines. These are proved of strokes:
@@ -182,7 +182,7 @@ The claims are in faces.stet, sketch.stet, slivers.stet and src/rounding.stet, a
 - `clear_slivers` checks that each bounded face's area is positive, and that a sliver has a line that isn't loose.
 
 ## What's only tested
-- That no call panics, so that a good drawing really gets its faces, strokes with different labels really are accepted, and clearing slivers always finishes. `to_float()` does panic on an `Area` of about 2^1023 or more, which you'd have to build yourself.
+- That no call panics, so that a good drawing really gets its faces, strokes with different labels really are accepted, and clearing slivers never fails. `to_float()` does panic on an `Area` of about 2^1023 or more, which you'd have to build yourself.
 - That each face is exactly one region of the plane. The proofs show that the lines are sorted around each junction and that a loop has one face all the way round, but have no notion of a region.
 - What's in a face's `outline` and `holes`, and that they're simple polygons which give its area.
 - How faces are numbered, and that they don't depend on the order or the direction of the lines.

@@ -9,6 +9,8 @@ data Sliver { face: FaceId, area: Area }
 // Merges each sliver, smallest first, with the face across its longest line, by erasing every line
 // between the two. Returns those lines in the order that they were erased.
 pub fn Drawing.clear_slivers(edit self, limit: Area) -> List<ErasedLine> {
+  claim terminates
+
   // No sliver is left, and if there was none then nothing changes.
   claim not @has_sliver(limit)
   claim (old self).has_sliver(limit) or (result.is_empty() and identical(self, old self))
@@ -27,6 +29,7 @@ pub fn Drawing.clear_slivers(edit self, limit: Area) -> List<ErasedLine> {
     // The drawing is what the erasures so far have left, and its slivers are all waiting.
     invariant @is_left_by(old self, erased) and @is_queued(queue.items(), limit, outside)
     invariant @spares_others(old self, limit)
+    decreases @segment_count()
 
     other = @across_longest_line(face)
     kept = @regions.survivor(face, other)
@@ -92,7 +95,7 @@ fn goes_first(a: Sliver, b: Sliver) -> Bool {
 // Erases every line between two neighbors, in order, and adds those to the list.
 fn Drawing.erase_between(edit self, face: FaceId, other: FaceId, edit erased: List<ErasedLine>) {
   proved require face != other and any line in @segments { @beyond(face, line.label) == other }
-  claim @is_merger_of(old self, face, other)
+  claim @is_merger_of(old self, face, other) and @segment_count() < (old self).segment_count()
   claim every start: Drawing {
     if (old self).is_left_by(start, old erased) { @is_left_by(start, erased) }
   }
@@ -100,6 +103,7 @@ fn Drawing.erase_between(edit self, face: FaceId, other: FaceId, edit erased: Li
   lines = @lines_between(face, other)
   for at, line in lines {
     invariant identical(@segments, old @segments)
+    invariant @segment_count() == (old self).segment_count() - at
     invariant if at == 0 { identical(self, old self) } else { @is_merger_of(old self, face, other) }
     invariant at == 0 or every i in at..lines.size {
       @sides(@segments[lines[i]].label) is some(sides) and sides.is_loose()
