@@ -153,29 +153,33 @@ It never fails, and returns each erased line's `label` and `outcome`, in the ord
 A million lines take up to about 3 s to clear, in grids, fans, rooms full of specks, and rooms that merge over and over, with limits from 1 to 2^200.
 
 ## What's proved
-These hold for any number of lines and any coordinates. They're about calls that return, and don't rule out a panic.
+These hold for any number of lines and any coordinates, with two gaps that they all share:
+- They're about calls that return. That no call panics is only tested.
+- To the proofs, a face is just an id on the sides of some lines. That each face is exactly one region of the plane, with the right `outline` and `holes`, is only tested.
+
+These are proved of a drawing:
 - **Refusals.** `assemble` accepts a drawing exactly when its labels differ, each line has some length, and no two lines share a point other than an end of both. A `Flaw` is true of the lines that it names, down to the kind of clash and which line came first. A clash is only reported if no label is repeated and every line has some length.
 - **Sides.** Every line has one face on each side, and those faces exist, whichever other lines are erased later. `loose_lines()` lists a line exactly when its two faces are the same.
-- **Islands.** `assemble` puts each connected piece in the face that's straight below its least corner: the face over the nearest line there, or the outside if there's no such line. So no line lies between an island and its face, which is what makes that the smallest face around it. That last step is geometry that the prover wasn't given.
-- **Counts.** `junction_count` is the number of points where lines end, and `segment_count()` the number of lines, as assembled and after any erasures. `assemble` misses no connected piece, and erasing keeps `piece_count` true. It also keeps the bounded faces equal to segments minus junctions plus pieces.
-- **Areas.** As assembled, a bounded face's area is exactly the shoelace sum over the lines that `sides` puts beside it.
+- **Islands.** An island belongs to the smallest face around it. What's proved is that `assemble` puts it in the face that's straight below its westmost corner, with no line in between. That this is the smallest face around it is only tested.
+- **Counts.** `segment_count()` and `junction_count` are right, as assembled and after any erasures. So is `piece_count`, and bounded faces number segments minus junctions plus pieces, but those two rest on a check that `assemble` makes on every call.
+- **Areas.** As assembled, a bounded face's area is exactly what the lines beside it enclose, by the shoelace formula.
 - **Reports.** `faces()` has each face once, in the order of their ids. A face's `neighbors` and `loose_lines` have just the lines that `sides` puts there, and its `area` is the one that `area(id)` gives. Neighbors are in the order of their ids, and holes in the order of their corners.
 - **Erasing.** Erasing a line removes it, and merges its two faces if they differ. The outside keeps its id, or else the larger face does, or the lower id in a tie. Every other line keeps its faces, apart from that merge, and every other face keeps its id and its area. A bounded merged face has the sum of the two areas. An unknown label is refused, and changes nothing.
-- **Clearing slivers.** It never loops forever. Afterward no bounded face is under the limit, and if none was, nothing changes and the list is empty. Each bounded face that was at or over the limit keeps its id and doesn't shrink, so no two of those end up as one. The total bounded area is as before, less that of the faces that ended in the outside. Just the listed lines are gone, and the others keep their ends and their faces, apart from the listed merges.
-- **Choosing slivers and lines.** The searches for the smallest sliver, for its longest line, and for the lines between two faces are each exact, ties and order included. That clearing puts them together as the three steps above say is only tested.
+- **Clearing slivers.** It always ends, and leaves no bounded face under the limit. If there was none, nothing changes and the list is empty. A bounded face that was at or over the limit keeps its id and doesn't shrink, so no two of those end up as one. The total bounded area is as before, less what the outside absorbed. Just the listed lines are gone, and the others keep their ends and their faces, apart from the listed merges.
+- **Which face gains a sliver** is only partly proved. The searches for the smallest sliver, its longest line and the lines between two faces are each exact, even in a tie. That clearing follows the three steps above, and erases no other line, is only tested.
 
-A sketch's drawing is made by `assemble` and changed only by `erase`, so all of that holds of its lines. These are proved of strokes:
+A sketch makes and changes its drawing only through those calls, so the same rules hold of the lines that it cuts. These are proved of strokes:
 - **Refusals.** `assemble_strokes` fails exactly when a label is repeated, and names such a label.
-- **Chains.** As assembled, each stroke with length is one unbroken chain of lines from its start to its end, and some point of the stroke rounds to each junction on it. A stroke with no length has no lines. That the chain has every pin that it should, in order, is only tested.
-- **Rounding.** The test of whether a stroke rounds to a pin is exact, and so is the rounding of each crossing that's found.
-- **Tracing.** `stroke` answers for just the remaining strokes. It gives the remaining lines of the chain, with the faces that `sides` gives, swapped where the stroke runs against the line. `line` gives a line's ends, and just the strokes that have it.
+- **Chains.** As assembled, each stroke with length is one unbroken chain of lines from its start to its end, and each junction on it is within half a unit of the stroke, in x and y. A stroke with no length has no lines.
+- **Where strokes join** is only partly proved. Each crossing that's found is rounded exactly, and it's decided exactly whether a stroke rounds to a given pin. That a stroke goes through every pin that it should, in order, is only tested, so the same goes for closing a room whose wall stops just short.
+- **Tracing.** `stroke` answers for just the remaining strokes. It gives their remaining lines, with the faces on the left and right as seen along the stroke. `line` gives a line's ends, and just the remaining strokes that run along it.
 - **Erasing.** Erasing a line takes it from every stroke, and leaves their other lines. Erasing a stroke removes and lists just the lines that no other remaining stroke has, and leaves every other stroke its lines. An unknown label is refused, and changes nothing.
 - **Clearing slivers.** Every stroke remains, and loses just the listed lines.
 
 The claims are in faces.stet, sketch.stet, slivers.stet and src/rounding.stet, and src/counts.stet defines a junction and a piece. A program that imports the package proves some of them again, which takes about a minute the first time.
 
 ## What's checked on every call
-- `assemble` checks that bounded faces number segments minus junctions plus pieces, and would panic if they didn't. That it counts no piece twice is proved only from that check.
+- `assemble` checks that bounded faces number segments minus junctions plus pieces, and would panic if they didn't. It's proved to miss no piece, and this check rules out counting one twice.
 - `assemble_strokes` checks that the lines that it has cut meet only at their ends, by giving them to `assemble`, and would panic if they didn't.
 - `face` checks that a bounded face has exactly one outline, and that the outside has none.
 - `area` checks that a bounded face's area is positive, and `erase` that a line between two faces has other lines at both ends.
@@ -183,13 +187,12 @@ The claims are in faces.stet, sketch.stet, slivers.stet and src/rounding.stet, a
 
 ## What's only tested
 - That no call panics, so that a good drawing really gets its faces, strokes with different labels really are accepted, and clearing slivers never fails. `to_float()` does panic on an `Area` of about 2^1023 or more, which you'd have to build yourself.
-- That each face is exactly one region of the plane. The proofs show that the lines are sorted around each junction and that a loop has one face all the way round, but have no notion of a region.
-- What's in a face's `outline` and `holes`, and that they're simple polygons which give its area.
+- That a face's `outline` and `holes` are simple polygons which give its area.
 - How faces are numbered, and that they don't depend on the order or the direction of the lines.
 - That lists of labels are in the order of the input with no repeats, how areas and failures print, and that `to_float()` gives the nearest float.
-- That the pins are just the ends and the rounded crossings, and that a stroke goes through all that it rounds to, in order. So it's also only tested that the lines and faces don't depend on the strokes' order or direction.
+- That the pins are just the ends and the rounded crossings, and that the lines and faces don't depend on the strokes' order or direction.
 - The labels and directions of a sketch's lines, which strokes are bent, and the order and the outcomes in what `erase_stroke` returns.
-- The order of what `clear_slivers` returns, and which face it names for a loose line.
+- The order of what `clear_slivers` returns, and that each line in it has the right `outcome`.
 - That `face` allocates nothing for lines that were erased, and that erasing every line allocates no more than assembling did. The times above were measured by hand.
 
 Random drawings are compared, as assembled and as their lines are erased, with a slow model that floods the plane and walks no loops. Most are small, and a few have over a thousand junctions. Other tests shuffle and flip the lines, use the ends of Int's range, squash drawings to slivers, and try every three segments on a 3 by 3 grid. test/large.stet checks every line's faces, every ring and the counts in drawings of 200,000 segments, and hides clashes in one.
