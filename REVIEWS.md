@@ -17,3 +17,18 @@ README.md or NOTES.md names the first three, so they aren't counted as bugs.
 4. **Clearing can take four times README.md's "about 3 s".** `ragged_room` in test/large_slivers.stet, with its wall made of 330,000 small triangles, has 990,234 lines, and took 12.5 s with a huge limit. That's still the ticket's "seconds, not minutes".
 
 `to_float()` panics on a hand-built `Area` of 2^1023, as README.md says. No face comes near that.
+
+## 2027-01-07, a second review, at aa64faa
+**No bug found.**
+
+### What was tried
+This looked where the first review didn't: at long runs of changes, other builds, and other ways of calling the package. All of it went through programs that import it.
+- 3,750 sketches of up to 1,200 strokes and 7,000 lines, each followed by up to 4,600 erasures and clearings, some of labels that were already gone. Every outcome was compared with a new exact model, and so was the whole report at seven points in each run, down to the rings' labels and `to_float()`. They included random walks, circles, diamonds that touch at corners, staggered hatching and turned parcels, many of them scaled up or moved to the ends of Int's range. None differed, and none panicked.
+- The same comparison in a development build (127 sketches), as JavaScript (98) and as Wasm (30). None differed. No browser was tried.
+- 28 large shapes of strokes, each timed again with x and y swapped. They included combs, rays from one point, contours, a subdivided plan, and grids at pitches of 2^32 and 2^54. Each took under 5 s to assemble, report, clear and erase, apart from two that are slow in the ways that README.md names. One of those is gap 2 below. Five shapes of a million lines took `assemble` 1 to 3 s.
+- A sketch built as a constant, copies of one cleared in eight tasks, a copy kept for undo, face ids that were never given, and an importer's own test. `stet prove deps` passes in an importer, in 73 s.
+
+### Gaps for the owner to decide
+Neither breaks a rule, so they aren't counted as bugs. The first review's four gaps still stand.
+1. **Rounding can make a face where the strokes enclose nothing.** README.md warns that a thin room can vanish, but not that one can appear. The strokes from (0,0) to (100000,10), to (14000,1) and to (26000,3) meet only at (0,0). They give a face of area 8,000, since the first is run through the ends of the other two, as the rule for cutting says it should be. 100,000 rays from (0,0) to random points within 100,000 in x and y gave 780 faces. Such a face is a hairline, but it can be long enough to be over a limit for slivers. `bent_strokes()` does list the stroke.
+2. **Strokes that overlap along an upright wall are much slower than along a level one.** Draw a stroke between every two of 500 points, 10 apart in a row, which makes 124,750 strokes and 499 lines. They took 3.6 s to assemble along y = 0, and 76 s along x = 0. With 300 points it was 0.9 s and 7.9 s. The input is contrived, and README.md names overlapping strokes as slow, but not that their direction matters.
