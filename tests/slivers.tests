@@ -1,6 +1,6 @@
 import big
 import faces { Area, Drawing, ErasedLine, FaceId, Segment, assemble, assemble_strokes, outside }
-import ./checks { area_text, merged, steps_of }
+import ./checks { area_text, merged, reversed, steps_of }
 import ./sketches { box, compass_box, segment }
 
 fn halves(count: u64) -> Area { Area { doubled: big.Nat.from_u64(count) } }
@@ -88,7 +88,7 @@ test "of equal slivers, the lowest id goes first" {
     == [merged("a0", outside, 1), merged("b0", outside, 2), merged("c0", outside, 3)]
 }
 
-test "of equally long lines, the first in the input decides" {
+test "of equally long lines, the one whose lesser end is least decides" {
   (west, east) = (segment("west", (0, 0), (0, 9)), segment("east", (1, 0), (1, 9)))
   rest = [
     segment("south", (0, 0), (1, 0)),
@@ -99,9 +99,25 @@ test "of equally long lines, the first in the input decides" {
     segment("ne", (1, 9), (5, 4)),
   ]
 
-  (first, second, kept) = each((west, east, 1), (east, west, 3))
-  var drawing = assemble([first, second].list() + rest)
-  expect drawing.clear_slivers(whole(10)) == [merged(first.label, kept, 2)]
+  var drawing = assemble(each([west, east], [east, west]).list() + rest)
+  expect drawing.clear_slivers(whole(10)) == [merged("west", 1, 2)]
+}
+
+test "a lesser end is least by x before y" {
+  var drawing = assemble([
+    segment("s", (1, 0), (101, 0)),
+    segment("n", (100, 1), (0, 1)),
+    segment("w", (0, 1), (1, 0)),
+    segment("e", (100, 1), (101, 0)),
+    segment("sw", (1, 0), (51, -10)),
+    segment("se", (51, -10), (101, 0)),
+    segment("nw", (0, 1), (50, 21)),
+    segment("ne", (50, 21), (100, 1)),
+  ])
+
+  expect areas(drawing) == [(1, "100"), (2, "1000"), (3, "500")]
+  expect drawing.clear_slivers(whole(101)) == [merged("n", 2, 1)]
+  expect areas(drawing) == [(2, "1100"), (3, "500")]
 }
 
 test "a loose line doesn't count, however long it is" {
@@ -175,4 +191,40 @@ test "a cleared line is taken from every stroke that ran along it" {
   expect sketch.line("a#1") is none and steps_of(sketch, "again") == [("again#1", 0, 0)]
   expect sketch.erase_stroke("a").is_empty()
   expect sketch.erase_stroke("again") == loose(["again#1"], outside)
+}
+
+test "a strip goes to the same face, however its strokes are listed or drawn" {
+  strip = compass_box("r", 0, 0, 100, 60)
+    + [segment("a", (0, 20), (100, 20)), segment("b", (0, 21), (100, 21))]
+  listed = each(strip, strip.reversed())
+  var sketch = assemble_strokes(each(listed, listed.map(reversed)))
+  expect areas(sketch.drawing) == [(1, "2000"), (2, "100"), (3, "3900")]
+  expect sketch.clear_slivers(whole(101)) == [merged("a#1", 1, 2)]
+  expect areas(sketch.drawing) == [(1, "2100"), (3, "3900")]
+}
+
+test "an upright strip goes to the face on its west" {
+  walls = [segment("b", (21, 0), (21, 100)), segment("a", (20, 100), (20, 0))]
+  var sketch = assemble_strokes(compass_box("r", 0, 0, 60, 100) + walls)
+  expect sketch.clear_slivers(whole(101)) == [merged("a#1", 1, 2)]
+  expect areas(sketch.drawing) == [(1, "2100"), (3, "3900")]
+}
+
+test "if equally long lines share their lesser end, the other end decides" {
+  wedge = [segment("up", (0, 0), (100, 1)), segment("down", (100, -1), (0, 0))]
+  var sketch = assemble_strokes(compass_box("r", 0, -20, 100, 40) + wedge)
+  expect areas(sketch.drawing) == [(1, "1950"), (2, "100"), (3, "3950")]
+  expect sketch.clear_slivers(whole(101)) == [merged("down#1", 1, 2)]
+  expect areas(sketch.drawing) == [(1, "2050"), (3, "3950")]
+}
+
+test "in a tie, the outside counts like any other face" {
+  margins = [segment("a", (0, 1), (100, 1)), segment("b", (0, 59), (100, 59))]
+  var sketch = assemble_strokes(compass_box("r", 0, 0, 100, 60) + margins)
+  expect areas(sketch.drawing) == [(1, "100"), (2, "5800"), (3, "100")]
+  expect sketch.clear_slivers(whole(101))
+    == [merged("rs#1", outside, 1)].list()
+      + loose(["re#1", "rw#3"], outside)
+      + [merged("b#1", 2, 3)]
+  expect sketch.drawing.segment_count() == 6 and areas(sketch.drawing) == [(2, "5900")]
 }
