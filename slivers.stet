@@ -141,7 +141,7 @@ fn Drawing.across_longest_line(self, face: FaceId) -> FaceId {
     else panic("a bounded face has an outline")
   proof side_is_beside(self, face, longest)
   prove every side in borders {
-    0 <= side < 2 * @segments.size and outranks(@segments, longest / 2, side / 2)
+    0 <= side < 2 * @segments.size and outranks(@segments[longest / 2], @segments[side / 2])
   } by {
     side_is_beside(self, face, side)
   }

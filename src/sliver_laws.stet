@@ -6,19 +6,22 @@ spec fn Drawing.is_border(self, face: FaceId, label: Str) -> Bool {
   @beyond(face, label) is some(other) and other != face
 }
 
-// Whether a line is longer than its rival, or else as long and no later in the input.
-spec fn outranks(segments: [Segment], line: Int, rival: Int) -> Bool {
-  require 0 <= line < segments.size, 0 <= rival < segments.size
-
-  lead = segments[line].squared_length() - segments[rival].squared_length()
-  lead > 0 or (lead == 0 and line <= rival)
+// Whether a line is longer than its rival, or else as long with ends that are no greater. Only
+// where the two lie counts, and not their order, directions or labels.
+spec fn outranks(line: Segment, rival: Segment) -> Bool {
+  lead = line.squared_length() - rival.squared_length()
+  lead > 0
+    or (lead == 0 and line.lesser_end() < rival.lesser_end())
+    or (lead == 0
+      and line.lesser_end() == rival.lesser_end()
+      and line.greater_end() <= rival.greater_end())
 }
 
 spec fn Drawing.is_longest_of(self, face: FaceId, line: Int) -> Bool {
   require 0 <= line < @segments.size
 
-  @is_border(face, @segments[line].label) and every at, rival in @segments {
-    if @is_border(face, rival.label) { outranks(@segments, line, at) }
+  @is_border(face, @segments[line].label) and every rival in @segments {
+    if @is_border(face, rival.label) { outranks(@segments[line], rival) }
   }
 }
 

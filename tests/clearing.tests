@@ -3,7 +3,7 @@
 import big { Nat }
 import faces { Area, Drawing, ErasedLine, FaceId, Segment, assemble, assemble_strokes, outside }
 import random
-import ./checks { expect_like_model, expect_traced_like_model }
+import ./checks { Placed, expect_like_model, expect_traced_like_model, layout, placed, reversed }
 import ./sketches { Stroke, floor_plan, parcels, scribble, segments_of, town }
 import ./sliver_model
 import ./stroke_model { Model }
@@ -106,4 +106,51 @@ test "parcels that were each drawn whole are left as one face each" (seed: u64) 
   _ = sketch.clear_slivers(Area { doubled: Nat.from_u64(2 * 100_000) })
   areas = sketch.drawing.faces().filter_map(face => face.area?.to_float())
   expect areas.size == 16 and areas.all(area => 980_000.0 < area < 1_020_000.0)
+}
+
+// The same plan as another program might export it, with other labels, directions and order.
+fn exported(segments: [Segment], edit rng: random.Rng) -> List<Segment> {
+  var mixed = segments.map(line => if rng.below(2) == 0 { line } else { reversed(line) })
+  rng.shuffle(edit mixed)
+  for at, edit line in mixed { line.label = "{at}" }
+  rng.shuffle(edit mixed)
+  mixed
+}
+
+fn cleared_lines(lines: [Segment], limit: Area) -> (List<Placed>, Map<FaceId, Nat>) {
+  var drawing = assemble(lines)
+  _ = drawing.clear_slivers(limit)
+  left = lines.filter_map(line => placed(line.from, line.to, try drawing.sides(line.label)))
+  (left.sorted(), doubled_areas(drawing))
+}
+
+fn cleared_strokes(strokes: [Segment], limit: Area) -> (List<Placed>, Map<FaceId, Nat>) {
+  var sketch = assemble_strokes(strokes)
+  _ = sketch.clear_slivers(limit)
+  (layout(sketch, strokes), doubled_areas(sketch.drawing))
+}
+
+test "any export of some lines clears to the same lines and faces" (seed: u64) {
+  var rng = random.new(seed)
+  lines = floor_plan(seed)
+  limit = some_limit(assemble(lines), edit rng)
+  expect cleared_lines(exported(lines, edit rng), limit) == cleared_lines(lines, limit)
+}
+
+fn expect_export_cleared_alike(strokes: [Segment], seed: u64) {
+  var rng = random.new(seed)
+  limit = some_limit(assemble_strokes(strokes).drawing, edit rng)
+  expect cleared_strokes(exported(strokes, edit rng), limit) == cleared_strokes(strokes, limit)
+}
+
+test "any export of crowded strokes clears alike" (strokes: List<Stroke>, seed: u64) {
+  expect_export_cleared_alike(segments_of(strokes), seed)
+}
+
+test "any export of a scribble clears alike" (seed: u64) {
+  expect_export_cleared_alike(scribble(seed, 20), seed)
+}
+
+test "any export of a survey clears to the same parcels" (seed: u64) {
+  expect_export_cleared_alike(parcels(seed, 4), seed)
 }

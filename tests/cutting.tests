@@ -1,8 +1,8 @@
 // Checks the rules that hold of any strokes.
 
-import faces { FaceId, Point, Segment, Sketch, assemble, assemble_strokes }
+import faces { Segment, assemble, assemble_strokes }
 import random
-import ./checks { expect_like_model, expect_traced_like_model, reversed, steps_of }
+import ./checks { expect_like_model, expect_traced_like_model, layout, reversed, steps_of }
 import ./sketches { Stroke, floor_plan, scribble, segment, segments_of }
 import ./stroke_model { Model }
 
@@ -50,19 +50,6 @@ test "each stroke is an unbroken chain that stays within half a unit" (seed: u64
 
     expect at == stroke.to
   }
-}
-
-// Where each line lies, and the faces on its left and right as seen from its lesser end.
-fn layout(sketch: Sketch, strokes: [Segment]) -> List<(Point, Point, FaceId, FaceId)> {
-  labels = Set.of(strokes.flat_map(stroke => steps_of(sketch, stroke.label).map(step => step.0)))
-  placed = labels.map(label => {
-    line = sketch.line(label) else panic("each step is a line")
-    sides = sketch.drawing.sides(label) else panic("every line has sides")
-    if line.from < line.to { return (line.from, line.to, sides.left, sides.right) }
-    (line.to, line.from, sides.right, sides.left)
-  })
-
-  placed.sorted()
 }
 
 test "shuffling and flipping strokes moves no line, and changes no face" (seed: u64, count: u8) {

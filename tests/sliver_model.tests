@@ -48,7 +48,8 @@ fn Plan.longest_wall(self, face: FaceId) -> Wall {
   walls = @walls.filter(wall => (wall.left == face) != (wall.right == face))
   var longest = walls[0]
   for wall in walls {
-    if squared_length(wall.line).compare(squared_length(longest.line)) > 0 { longest = wall }
+    lead = squared_length(wall.line).compare(squared_length(longest.line))
+    if lead > 0 or (lead == 0 and ends(wall.line) < ends(longest.line)) { longest = wall }
   }
 
   longest
@@ -72,6 +73,11 @@ fn Plan.erase(edit self, line: Segment) -> Erased {
 }
 
 fn pair(wall: Wall) -> (FaceId, FaceId) { (min(wall.left, wall.right), max(wall.left, wall.right)) }
+
+// The x and y of the lesser end, and then those of the other.
+fn ends(line: Segment) -> List<(Int, Int)> {
+  [(line.from.x, line.from.y), (line.to.x, line.to.y)].sorted()
+}
 
 fn squared_length(line: Segment) -> Integer {
   run = Integer.from_int(line.to.x).sub_int(line.from.x)
