@@ -1,7 +1,7 @@
 # Notes
 
 ## Open questions about the spec
-- Should clearing slivers be independent of the input's order? The ticket gives a tie between a sliver's longest lines to the first in the input, so reordering the input can send that sliver to another neighbor. Rules 7 and 10 are read as being about assembling, and not about which lines a later call erases, since the ids that erasing a stroke leaves already depend on its direction. Breaking the tie by the lines' ends would make clearing independent too.
+None.
 
 ## Rules that must always hold
 1. Every line has exactly one face on each side, counting the outside, and is reported as loose just when both are the same.
@@ -17,6 +17,7 @@
 11. After slivers are cleared, no bounded face is under the limit, so clearing again with that limit changes nothing.
 12. Clearing never makes one face of two bounded faces that were each at or over the limit.
 13. After clearing, the total bounded area is as before, less the slivers that the outside absorbed.
+14. When a drawing is assembled and then cleared, where the remaining lines lie, and the faces' ids and areas, don't depend on the order, direction or labels of its lines or strokes.
 
 ## Other rules that a user would notice
 - Bounded faces are numbered from 1 by their least corner (by x, and then y), and from south to north where they share it. An absorbed face's id is never used again, so ids have gaps after a merge.
@@ -46,6 +47,7 @@
 
 ### Slivers
 - A sliver is a bounded face whose area, without its holes, is under the limit. The smallest goes first, or the lowest id among equals.
-- It merges with the face across its longest line, which may be the outside, another sliver or an island in it. Loose lines don't count, lengths are compared exactly, and a tie goes to the first in the input.
+- It merges with the face across its longest line, which may be the outside, another sliver or an island in it. Loose lines don't count, and lengths are compared exactly.
+- Of equally long longest lines, it takes the one whose lesser end is least (by x, and then y), or if they share that end, the one whose other end is least. The outside counts like any other face.
 - Every line between the two faces is erased, in the order of the input, and no other line is. A merged face that's still under the limit is a sliver too.
 - Clearing erases no stroke, even one that it leaves with no lines.

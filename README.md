@@ -141,16 +141,18 @@ fn main() {
 }
 ```
 
-**A real face that's under the limit goes too.** Only its area counts, and not its shape, so choose a limit no larger than your smallest real face.
+**A real face that's under the limit goes too.** Only its area counts, and not its shape, so choose a limit no larger than your smallest real face. A whole grid of equal slivers can go to the outside, one cell after another.
 
 While there's a sliver, the call:
 1. Takes the smallest, or the lowest id among equals.
-2. Finds the longest line between it and another face. Of equally long lines it takes the first in the input, so there the order of the input can decide which face gains the sliver.
+2. Finds the longest line between it and another face. Of equally long lines it takes the one whose lesser end is least, or if they share that end, the one whose other end is least. Points are compared by x, and then by y.
 3. Erases every line between those two faces, in the order of the input. The other face may be the outside, or another sliver. If the merged face is still under the limit, it's a sliver too.
 
 It never fails, and returns each erased line's `label` and `outcome`, in the order erased. Nothing is moved or rejoined, so a line that ended on an erased one can be left loose.
 
-A million lines take up to about 3 s to clear, in grids, fans, rooms full of specks, and rooms that merge over and over, with limits from 1 to 2^200.
+Two exports of one plan clear alike. When a drawing is assembled and then cleared, where the remaining lines lie, and the faces' ids and areas, don't depend on the order, direction or labels of its lines or strokes.
+
+A million lines take up to about 5 s to clear, in grids, fans, rooms full of specks, and rooms that merge over and over, with limits from 1 to 2^200.
 
 ## What's proved
 These hold for any number of lines and any coordinates, with two gaps that they all share:
@@ -192,6 +194,7 @@ The claims are in faces.stet, sketch.stet, slivers.stet and src/rounding.stet, a
 - That lists of labels are in the order of the input with no repeats, how areas and failures print, and that `to_float()` gives the nearest float.
 - That the pins are just the ends and the rounded crossings, and that the lines and faces don't depend on the strokes' order or direction.
 - The labels and directions of a sketch's lines, which strokes are bent, and the order and the outcomes in what `erase_stroke` returns.
+- That the lines and faces left by clearing don't depend on the input's order, directions or labels.
 - The order of what `clear_slivers` returns, and that each line in it has the right `outcome`.
 - That `face` allocates nothing for lines that were erased, and that erasing every line allocates no more than assembling did. The times above were measured by hand.
 
@@ -199,6 +202,6 @@ Random drawings are compared, as assembled and as their lines are erased, with a
 
 Random strokes, up to the ends of Int's range, are compared as assembled and after each erasure with a slow model that tries every pair and every pin. Every three strokes on a 4 by 3 grid are assembled. test/large_strokes.stet checks the counts in heaps of up to a million strokes, and prints their times.
 
-Slivers are cleared from random drawings and strokes, with limits at and just over their faces' areas, and compared with a slow model that looks through every face and line at each step. test/large_slivers.stet clears drawings of a million lines, and prints their times.
+Slivers are cleared from random drawings and strokes, with limits at and just over their faces' areas, and compared with a slow model that looks through every face and line at each step. They're also shuffled, flipped and relabeled, and have to clear alike. test/large_slivers.stet clears drawings of a million lines, and prints their times.
 
 slow/import.sh, which you run by hand, runs and proves the examples above from another project.

@@ -130,14 +130,15 @@ fn Drawing.erase_between(edit self, face: FaceId, other: FaceId, edit erased: Li
   }
 }
 
-// The face across the longest line that isn't loose, or across the first of several such lines.
+// The face across the longest line that isn't loose, or across the one with the least ends in a
+// tie.
 fn Drawing.across_longest_line(self, face: FaceId) -> FaceId {
   claim any line in 0..@segments.size {
     @is_longest_of(face, line) and @beyond(face, @segments[line].label) == result
   }
 
   borders = @regions.by_face[face].sides.keys().filter(side => @face_beyond(side) != face)
-  longest = borders.max_by(side => (geometry.length_key(@segments[line_of(side)]), -side))
+  longest = borders.min_by(side => rank(@segments[line_of(side)]))
     else panic("a bounded face has an outline")
   proof side_is_beside(self, face, longest)
   prove every side in borders {
@@ -154,6 +155,13 @@ fn Drawing.across_longest_line(self, face: FaceId) -> FaceId {
 
   prove @is_longest_of(face, longest / 2)
   @face_beyond(longest)
+}
+
+// Orders lines from the longest to the shortest, and then by their ends. No two lines of a drawing
+// have the same ends, so the order of the input never decides.
+fn rank(line: Segment) -> (i128, i128, Point, Point) {
+  (fours, rest) = geometry.length_key(line)
+  (-fours, -rest, min(line.from, line.to), max(line.from, line.to))
 }
 
 // The numbers of the lines between two faces, in order. It only looks through the first face.

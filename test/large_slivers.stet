@@ -19,7 +19,7 @@ fn add_ring(edit segments: List<Segment>, corners: [(Int, Int)]) {
   for at, corner in corners { add(edit segments, corner, corners[(at + 1) % corners.size]) }
 }
 
-// Cells of area 1. Those on the edge may go to the outside, and the others merge with each other.
+// Cells of area 1. Each one's lines tie, so it goes to the outside by its west wall.
 fn grid(cells: Int) -> List<Segment> {
   var segments = List<Segment>()
   for i in 0..=cells {
@@ -30,6 +30,19 @@ fn grid(cells: Int) -> List<Segment> {
   }
 
   segments
+}
+
+// Cells with an area of about 64, whose corners are each up to 2 out. Those on the edge may go to
+// the outside, and the others merge with each other.
+fn uneven_grid(cells: Int) -> List<Segment> {
+  var rng = random.new(2)
+  corners = List.filled_by(cells + 1, x => {
+    List.filled_by(cells + 1, y => Point { x: 8 * x + rng.below(3), y: 8 * y + rng.below(3) })
+  })
+
+  grid(cells).map(line => {
+    Segment { ..line, from: corners[line.from.x][line.from.y], to: corners[line.to.x][line.to.y] }
+  })
 }
 
 // Triangles of area 0.5, which all go to the one room that they're in.
@@ -126,8 +139,15 @@ fn main() {
   cells = (size / 2).isqrt()
   squares = shuffled_drawing(grid(cells))
   expect_faces("grid", squares, 0, cells * cells)
-  if clear("grid", squares, 5) < cells * cells / 1000 { panic("the grid lost too many faces") }
+  expect_faces("grid", squares, 5, 0)
   expect_faces("grid", squares, 200, 0)
+
+  uneven = shuffled_drawing(uneven_grid(cells))
+  if clear("uneven grid", uneven, 11) < cells * cells / 1000 {
+    panic("the uneven grid lost too many faces")
+  }
+
+  expect_faces("uneven grid", uneven, 200, 0)
 
   expect_faces("specks", shuffled_drawing(specks(size / 3)), 0, 1)
   expect_faces("fan", shuffled_drawing(fan(size / 2)), 0, 1)

@@ -4,7 +4,7 @@ import big { Nat }
 import faces { Area, Drawing, ErasedLine, FaceId, Segment, assemble, assemble_strokes, outside }
 import random
 import ./checks { Placed, expect_like_model, expect_traced_like_model, layout, placed, reversed }
-import ./sketches { Stroke, floor_plan, parcels, scribble, segments_of, town }
+import ./sketches { Stroke, floor_plan, parcels, scribble, segment, segments_of, town }
 import ./sliver_model
 import ./stroke_model { Model }
 
@@ -99,6 +99,15 @@ test "scribbles of any size are cleared as the model clears them" (seed: u64) {
 
 test "parcels are cleared as the model clears them" (seed: u64) {
   expect_sketch_cleared_like_model(parcels(seed, 2), seed)
+}
+
+test "equal cells each lose their west wall, so a grid of slivers all goes to the outside" {
+  strokes = List.filled_by(9, at => segment("row {at}", (0, at), (8, at)))
+    + List.filled_by(9, at => segment("column {at}", (at, 0), (at, 8)))
+  var sketch = assemble_strokes(strokes)
+  limit = Area { doubled: Nat.from_u64(2 * 4) }
+  expected = sliver_model.cleared(sketch.drawing, Model(strokes).lines, limit)
+  expect sketch.clear_slivers(limit) == expected and sketch.drawing.bounded_face_count() == 0
 }
 
 test "parcels that were each drawn whole are left as one face each" (seed: u64) {
