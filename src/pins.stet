@@ -16,8 +16,23 @@ pub fn pins_of(spans: [Span]) -> List<Point> {
 
   walls.sort()
   walls.dedup()
-  add_crossings(edit pins, spans, walls)
+  add_crossings(edit pins, join_uprights(spans), walls)
   pins.keys().sorted()
+}
+
+// Makes one span of upright ones that overlap, which between them have the same crossings. Each is
+// taken to lean, so otherwise it would seem to cross every other that lies inside it.
+fn join_uprights(spans: [Span]) -> List<Span> {
+  var runs = List<Span>()
+  for span in spans.filter(Span.is_upright).sorted_by(each => each.from) {
+    if edit runs.last() is some(run) and span.from < run.to {
+      run.to = max(run.to, span.to)
+    } else {
+      runs.push(span)
+    }
+  }
+
+  spans.filter(span => not span.is_upright()) + runs
 }
 
 // Adds the crossings between the first wall and the last. Each span is in that slab for some way,

@@ -16,6 +16,13 @@ test "an upright stroke crosses those that pass between its ends" {
     == [(0, 3), (0, 6), (1, 6), (2, 0), (2, 4), (2, 9), (4, 4)]
 }
 
+test "upright strokes that overlap keep their ends, and a gap between them isn't crossed" {
+  posts = [(4, 8), (0, 6), (1, 2), (10, 12)].map(((a, b)) => segment("post {a}", (2, a), (2, b)))
+  rails = [3, 7, 9].map(y => segment("rail {y}", (0, y), (4, y)))
+  expect pins_of(spans_of(posts + rails)).filter(pin => pin.x == 2).map(pin => pin.y)
+    == [0, 1, 2, 3, 4, 6, 7, 8, 10, 12]
+}
+
 fn expect_pins_of_every_pair(spans: [Span]) {
   var expected = Set<Point>()
   for at, span in spans {

@@ -16,6 +16,7 @@ pub fn Span.between(a: Point, b: Point) -> Span? {
 
 pub fn Span.south(self) -> Int { min(@from.y, @to.y) }
 pub fn Span.north(self) -> Int { max(@from.y, @to.y) }
+pub fn Span.is_upright(self) -> Bool { @from.x == @to.x }
 
 // Whether some point of the span rounds to the pin.
 pub fn Span.reaches(self, pin: Point) -> Bool {
