@@ -51,6 +51,9 @@ pub fn is_under(a: Span, b: Span, wall: Wall) -> Bool {
   if a_height.nearest != b_height.nearest { return a_height.nearest < b_height.nearest }
   (a_excess, b_excess) = (a_height.excess * b_height.run, b_height.excess * a_height.run)
   if a_excess != b_excess { return a_excess < b_excess }
+
+  // An upright span stops a hair short too, so it doesn't seem to cross what it only ends on.
+  if a.is_upright() != b.is_upright() { return a.is_upright() == wall.is_past }
   if wall.is_past { is_steeper(b, a) } else { is_steeper(a, b) }
 }
 

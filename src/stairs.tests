@@ -16,6 +16,13 @@ test "a span that ends on another stays on its own side of it" {
     and is_under(floor, span((0, 1), (2, 0)), wall)
 }
 
+test "so does an upright one, at either end and whatever the other's slope" {
+  (rise, wall) = (each(-9, 0, 9), Wall { x: 2, is_past: each(false, true) })
+  (floor, over, under) = (span((0, -rise), (4, rise)), span((2, 0), (2, 3)), span((2, -3), (2, 0)))
+  expect is_under(floor, over, wall) and not is_under(over, floor, wall)
+  expect is_under(under, floor, wall) and not is_under(floor, under, wall)
+}
+
 test "heights are told apart across the whole range of Int" {
   (low, high) = (Int.min_value(), Int.max_value())
   (longer, shorter) = (span((low, low), (high, low + 1)), span((low, low), (high - 1, low + 1)))
