@@ -88,6 +88,8 @@ The *pins* are the strokes' ends, and the points where two strokes cross, rounde
 
 **Choose fine units,** such as millimeters and not meters. A stroke can move by half a unit in x and in y, so detail smaller than a unit can collapse: a thin room can vanish, and two walls can become one. Wider gaps stay open.
 
+**A hairline face can also appear where the strokes enclose nothing.** The strokes from (0, 0) to (100000, 10), to (14000, 1) and to (26000, 3) meet only at (0, 0). But the first passes within half a unit of the others' ends, so it's run through them, which makes a face of area 8,000. A long hairline like that can be over your limit for [slivers](#slivers), and then clearing leaves it. `bent_strokes()` is where to look for the cause, and here it lists the first stroke.
+
 | Call | What it does |
 |-|-|
 | `assemble_strokes(strokes)` | Returns a `Sketch`. It fails only if a label is repeated, with a `RepeatedStroke` that names it. |

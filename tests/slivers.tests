@@ -228,3 +228,17 @@ test "in a tie, the outside counts like any other face" {
       + [merged("b#1", 2, 3)]
   expect sketch.drawing.segment_count() == 6 and areas(sketch.drawing) == [(2, "5900")]
 }
+
+test "rays that enclose nothing can round to a hairline face, which a small limit leaves" {
+  var sketch = assemble_strokes([
+    segment("a", (0, 0), (100_000, 10)),
+    segment("b", (0, 0), (14_000, 1)),
+    segment("c", (0, 0), (26_000, 3)),
+  ])
+
+  expect sketch.drawing.segment_count() == 4 and areas(sketch.drawing) == [(1, "8000")]
+  expect sketch.bent_strokes() == ["a"] and sketch.drawing.loose_lines() == ["a#3"]
+  expect sketch.clear_slivers(whole(101)).is_empty()
+  expect sketch.clear_slivers(halves(16_001))
+    == [merged("a#1", outside, 1)].list() + loose(["a#2", "c#1"], outside)
+}
