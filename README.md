@@ -110,9 +110,22 @@ The *pins* are the strokes' ends, and the points where two strokes cross, rounde
 | A million short ones, scattered at random | 1.4 million | 7 to 12 s |
 | 100,000 long, parallel, slanted ones | 100,000 | 0.3 s, or 2 s if their ends are staggered |
 
-The largest took about 1.1 GB. Two shapes are much slower than their number of lines suggests, and both grow with the square of the number of strokes:
-- **Many strokes that cross at or near one point.** Every pair that crosses takes time, even if they all round to one pin. A star of 10,000 takes 4 s, so one of 100,000 would take about 7 minutes. Strokes that only end at one point are quick.
-- **Many strokes that share many lines,** because they overlap or run less than a unit apart. Every step of every stroke is kept. 5,000 staggered along one wall make 25 million steps, which take 2.5 s and 1.4 GB.
+The largest took about 1.1 GB. Two kinds of input cost far more than their number of lines suggests, and both can grow with the square of the number of strokes.
+
+**Strokes that run together can use up all the memory.** Where strokes overlap or run less than a unit apart, they share lines, but each step of each stroke still takes about 57 bytes. Nothing is refused for its size, so too many steps end the program, with no failure that you can catch. 8 GB holds about 140 million steps.
+
+| Strokes | Lines | Steps | Memory | Time |
+|-|-|-|-|-|
+| 10,000, from (i, 0) to (i + 10000, 0) | 19,999 | 100 million | 5.7 GB | 13 s |
+| 4,000 retracings of (0, 0) to (100000, 37000), each end off by up to 2 in x and y | 41,000 | 21 million | 1.2 GB | 2.5 s |
+
+**The time grows with the number of pairs of strokes that cross, wherever they do.** It's about a second for every 10 million pairs, however few pins they round to. Huge coordinates are slower: at about 2^52, a second covers 1.6 million pairs. Strokes that only end at one point are quick.
+
+| Strokes | Lines | Pairs that cross | Time |
+|-|-|-|-|
+| 30,000 with random ends in a 100 by 100 square | 26,000 | 104 million | 12 s |
+| 60,000 in the same square | 28,000 | 416 million | 48 s |
+| A star of 10,000 through one point | 20,000 | 50 million | 4 s |
 
 ## Slivers
 Where parcels are each drawn whole, their shared edges rarely agree to the unit, and hairline faces appear between them. `clear_slivers(limit)` clears those from a `Drawing` or a `Sketch`. A *sliver* is a bounded face whose area is under the limit. The limit is an `Area`, which you build from twice its value, so that halves are exact.
@@ -198,11 +211,11 @@ The claims are in faces.stet, sketch.stet, slivers.stet and src/rounding.stet, a
 - The labels and directions of a sketch's lines, which strokes are bent, and the order and the outcomes in what `erase_stroke` returns.
 - That the lines and faces left by clearing don't depend on the input's order, directions or labels.
 - The order of what `clear_slivers` returns, and that each line in it has the right `outcome`.
-- That `face` allocates nothing for lines that were erased, and that erasing every line allocates no more than assembling did. The times above were measured by hand.
+- That `face` allocates nothing for lines that were erased, and that erasing every line allocates no more than assembling did. The times and the memory above were measured by hand.
 
 Random drawings are compared, as assembled and as their lines are erased, with a slow model that floods the plane and walks no loops. Most are small, and a few have over a thousand junctions. Other tests shuffle and flip the lines, use the ends of Int's range, squash drawings to slivers, and try every three segments on a 3 by 3 grid. test/large.stet checks every line's faces, every ring and the counts in drawings of 200,000 segments, and hides clashes in one.
 
-Random strokes, up to the ends of Int's range, are compared as assembled and after each erasure with a slow model that tries every pair and every pin. Every three strokes on a 4 by 3 grid are assembled. test/large_strokes.stet checks the counts in heaps of up to a million strokes, and prints their times.
+Random strokes, up to the ends of Int's range, are compared as assembled and after each erasure with a slow model that tries every pair and every pin. Every three strokes on a 4 by 3 grid are assembled. test/large_strokes.stet checks the counts in heaps of up to a million strokes, and prints their times. test/upright_walls.stet checks that strokes which overlap along upright walls take at most twice as long as with x and y swapped.
 
 Slivers are cleared from random drawings and strokes, with limits at and just over their faces' areas, and compared with a slow model that looks through every face and line at each step. They're also shuffled, flipped and relabeled, and have to clear alike. test/large_slivers.stet clears drawings of a million lines, and prints their times.
 
