@@ -1,4 +1,5 @@
-import faces { Sides, assemble, outside }
+import big
+import faces { Area, Sides, assemble, outside }
 import ./checks { area_text, expect_like_model }
 import ./model
 import ./sketches { Stroke, box, floor_plan, polygon, segment, segments_of }
@@ -43,6 +44,15 @@ test "an area's float is the nearest one to its digits, however large" (width: u
   (x, y) = (Int(width >> 1) | 1, Int(height >> 1) | 1)
   drawing = assemble(polygon("side", [(0, 0), (x, 0), (0, y)]))
   expect drawing.area(1)?.to_float() == area_text(drawing, 1).to_float()
+}
+
+test "areas can be added up and printed" {
+  drawing =
+    assemble(polygon("a", [(0, 0), (3, 0), (0, 1)]) + polygon("b", [(5, 0), (7, 0), (5, 2)]))
+  [first, second] = drawing.faces().filter_map(face => face.area) else panic("there are two faces")
+  expect first.text() == "1.5" and second.text() == "2"
+  expect Area { doubled: first.doubled.add(second.doubled) }.text() == "3.5"
+  expect Area { doubled: big.Nat.zero() }.text() == "0"
 }
 
 test "crowded strokes agree with the model" (strokes: List<Stroke>) {

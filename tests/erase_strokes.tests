@@ -2,8 +2,10 @@ import faces {
   ErasedLine, Merge, Segment, UnknownLine, UnknownStroke, assemble, assemble_strokes, outside,
 }
 import random
-import ./checks { area_text, expect_traced_like_model, merged, steps_of, traced }
-import ./sketches { Stroke, four_rooms, odd_labels, scribble, segment, segments_of, two_parcels }
+import ./checks { area_text, expect_traced_like_model, merged, reversed, steps_of, traced }
+import ./sketches {
+  Stroke, compass_box, four_rooms, odd_labels, scribble, segment, segments_of, two_parcels,
+}
 import ./stroke_model { Model }
 
 test "erasing a stroke erases its lines from start to end" {
@@ -16,6 +18,20 @@ test "erasing a stroke erases its lines from start to end" {
   expect sketch.stroke("hall") is none and sketch.line("hall#1") is none
   expect sketch.erase_stroke("hall") fails UnknownStroke { label: "hall" }
   expect UnknownStroke { label: "hall" }.text() == `no stroke is labeled "hall"`
+}
+
+test "a stroke's direction decides which id is kept when it's erased" {
+  (walls, hall) = (compass_box("r", 0, 0, 12, 8), segment("hall", (12, 4), (0, 4)))
+  partitions = [segment("bed", (5, 4), (5, 8)), segment("bath", (8, 0), (8, 4))]
+  var westward = assemble_strokes(walls + [hall] + partitions)
+  expect [1, 2, 3, 4].map(face => area_text(westward.drawing, face)) == ["32", "20", "28", "16"]
+  expect westward.erase_stroke("hall")
+    == [merged("hall#1", 3, 4), merged("hall#2", 3, 1), merged("hall#3", 3, 2)]
+  expect area_text(westward.drawing, 3) == "96" and westward.drawing.bounded_face_count() == 1
+
+  var eastward = assemble_strokes(walls + [reversed(hall)] + partitions)
+  _ = eastward.erase_stroke("hall")
+  expect area_text(eastward.drawing, 1) == "96" and eastward.drawing.bounded_face_count() == 1
 }
 
 test "a shared line stays until its last stroke is erased, and keeps its label" {

@@ -210,6 +210,17 @@ test "an upright strip goes to the face on its west" {
   expect areas(sketch.drawing) == [(1, "2100"), (3, "3900")]
 }
 
+test "a tie is broken the same way at the ends of Int" {
+  (low, high) = (Int.min_value(), Int.max_value())
+  walls = [segment("b", (0, low), (0, high)), segment("a", (-1, high), (-1, low))]
+  var sketch = assemble_strokes(compass_box("r", low, low, high, high) + walls)
+  wide = "170141183460469231704017187605319778305"
+  expect areas(sketch.drawing) == [(1, wide), (2, "18446744073709551615"), (3, wide)]
+  expect sketch.clear_slivers(Area { doubled: big.Nat.from_u64(2).shl(64) })
+    == [merged("a#1", 1, 2)]
+  expect areas(sketch.drawing) == [(1, "170141183460469231722463931679029329920"), (3, wide)]
+}
+
 test "if equally long lines share their lesser end, the other end decides" {
   wedge = [segment("up", (0, 0), (100, 1)), segment("down", (100, -1), (0, 0))]
   var sketch = assemble_strokes(compass_box("r", 0, -20, 100, 40) + wedge)

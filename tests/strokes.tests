@@ -1,4 +1,4 @@
-import faces { Point, RepeatedStroke, Segment, Sides, Sketch, assemble, assemble_strokes }
+import faces { Point, RepeatedStroke, Segment, Sides, Sketch, assemble, assemble_strokes, outside }
 import random
 import ./checks { area_text, face_of, reversed, steps_of, traced }
 import ./sketches { compass_box, four_rooms, odd_labels, segment, two_parcels }
@@ -50,6 +50,44 @@ test "a slanted road is bent to meet the lot lines that nearly end on it" {
   expect sketch.drawing.sides("r#1") == Sides { left: 2, right: 2 }
 }
 
+test "a wall that overshoots closes its room, and leaves a loose stub" {
+  sketch = assemble_strokes([
+    segment("base", (0, 0), (100, 0)),
+    segment("e", (100, 0), (100, 51)),
+    segment("road", (0, 40), (100, 51)),
+    segment("w", (0, 0), (0, 40)),
+    segment("lot", (50, 0), (50, 47)),
+  ])
+
+  expect sketch.drawing.segment_count() == 8 and areas(sketch) == ["2150", "2425"]
+  expect sketch.drawing.loose_lines() == ["lot#2"]
+  expect sketch.line("lot#2") == traced((50, 46), (50, 47), ["lot"])
+  expect sketch.drawing.sides("lot#2") == Sides { left: outside, right: outside }
+  expect sketch.bent_strokes() == ["road"]
+}
+
+test "a long stroke with many pins is bent, and the ticks across it aren't" {
+  ticks = List.filled_by(49, at => segment("tick {at + 1}", (20 * at + 20, -5), (20 * at + 20, 5)))
+  sketch = assemble_strokes([segment("road", (0, 0), (1000, 1))].list() + ticks)
+  drawing = sketch.drawing
+  expect drawing.segment_count() == 148 and drawing.loose_lines().size == 148
+  expect drawing.junction_count == 149 and steps_of(sketch, "road").size == 50
+  expect sketch.line("road#25") == traced((480, 0), (500, 1), ["road"])
+  expect sketch.bent_strokes() == ["road"]
+}
+
+// The road is at a whole point where x is even.
+test "one pin that's off a stroke bends it, however many are on it" (count: u8, place: u8) {
+  length = 2 * Int(count) + 2
+  var strokes = [segment("road", (0, 0), (length, length / 2))].list()
+  for x in 2..length by 2 { strokes.push(segment("tick {x}", (x, -1), (x, length))) }
+  expect assemble_strokes(strokes).bent_strokes().is_empty()
+
+  odd = (Int(place) % length) | 1
+  strokes.push(segment("stray", (odd, -1), (odd, length)))
+  expect assemble_strokes(strokes).bent_strokes() == ["road"]
+}
+
 test "a crossing at a half goes up, and bends only the stroke that misses it" {
   sketch = assemble_strokes([segment("a", (-3, -3), (0, 0)), segment("b", (-3, 0), (0, -3))])
   expect sketch.line("a#1") == traced((-3, -3), (-1, -1), ["a"])
@@ -57,6 +95,22 @@ test "a crossing at a half goes up, and bends only the stroke that misses it" {
   expect sketch.bent_strokes() == ["b"]
   expect sketch.drawing.loose_lines() == ["a#1", "a#2", "b#1", "b#2"]
   expect sketch.drawing.segment_count() == 4 and sketch.drawing.junction_count == 5
+}
+
+test "a crossing can round to the end of an upright stroke that overlaps another" {
+  sketch = assemble_strokes([
+    segment("p", (0, 0), (0, 6)),
+    segment("q", (0, 10), (0, 4)),
+    segment("u", (0, 10), (0, 14)),
+    segment("x", (-3, 4), (3, 7)),
+    segment("y", (-2, 10), (2, 10)),
+  ])
+
+  expect sketch.drawing.loose_lines() == ["p#1", "p#2", "q#1", "u#1", "x#1", "x#2", "y#1", "y#2"]
+  expect sketch.drawing.segment_count() == 8 and sketch.drawing.junction_count == 9
+  expect sketch.line("p#2") == traced((0, 4), (0, 6), ["p", "q"])
+  expect sketch.line("x#1") == traced((-3, 4), (0, 6), ["x"])
+  expect sketch.bent_strokes() == ["x"]
 }
 
 test "a stroke may be labeled like a line, or have no length" {
@@ -69,11 +123,26 @@ test "a stroke may be labeled like a line, or have no length" {
   expect steps_of(sketch, "dot").is_empty()
 }
 
+test "a stroke's label may be empty" {
+  sketch = assemble_strokes([segment("", (0, 0), (4, 0)), segment("#1", (2, 0), (2, 3))])
+  expect sketch.drawing.loose_lines() == ["#1", "#2", "#1#1"]
+  expect sketch.line("#1") == traced((0, 0), (2, 0), [""])
+  expect steps_of(sketch, "") == [("#1", 0, 0), ("#2", 0, 0)]
+  expect steps_of(sketch, "#1") == [("#1#1", 0, 0)]
+}
+
 test "a repeated label is refused, even on a stroke with no length" {
   (label, end) = (each("a", "dot"), each((0, 5), (9, 9)))
   strokes = odd_labels() + [segment(label, (9, 9), end)]
   expect assemble_strokes(strokes) fails RepeatedStroke { label }
   expect RepeatedStroke { label: "a" }.text() == `more than one stroke is labeled "a"`
+}
+
+test "of two repeated labels, the first to come a second time is named" {
+  labels: List<Text> = ["a", "b", "b", "a"]
+  strokes = List.filled_by(4, at => segment(labels[at], (at, 0), (at, 1)))
+  expect assemble_strokes(strokes) fails RepeatedStroke { label: "b" }
+  expect RepeatedStroke { label: "b" }.text() == `more than one stroke is labeled "b"`
 }
 
 test "a step along an earlier stroke still takes a number" {
