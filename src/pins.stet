@@ -2,21 +2,21 @@
 
 import ./geometry { Point }
 import ./rounding { Span, crossing }
-import ./stairs { Wall, first_wall, is_under, last_wall }
+import ./stairs { Boundary, first_boundary, is_under, last_boundary }
 
 // Returns each pin once, in order. The time grows with the spans and with the pairs that cross.
 pub fn pins_of(spans: [Span]) -> List<Point> {
   claim result.is_sorted()
 
-  var pins = Set<Point>(), walls = List<Wall>()
+  var pins = Set<Point>(), boundaries = List<Boundary>()
   for span in spans {
     pins.extend([span.from, span.to])
-    walls.extend([first_wall(span), last_wall(span)])
+    boundaries.extend([first_boundary(span), last_boundary(span)])
   }
 
-  walls.sort()
-  walls.dedup()
-  add_crossings(edit pins, join_uprights(spans), walls)
+  boundaries.sort()
+  boundaries.dedup()
+  add_crossings(edit pins, join_uprights(spans), boundaries)
   pins.keys().sorted()
 }
 
@@ -35,22 +35,22 @@ fn join_uprights(spans: [Span]) -> List<Span> {
   spans.filter(span => not span.is_upright()) + runs
 }
 
-// Adds the crossings between the first wall and the last. Each span is in that slab for some way,
-// and can only begin or end at one of the walls.
-fn add_crossings(edit pins: Set<Point>, spans: [Span], walls: [Wall]) {
-  decreases walls.size
+// Adds the crossings between the first boundary and the last. Each span is in that slab for some
+// way, and can only begin or end at one of the boundaries.
+fn add_crossings(edit pins: Set<Point>, spans: [Span], boundaries: [Boundary]) {
+  decreases boundaries.size
   claim terminates
 
   if spans.size < 2 { return }
-  (west, east) = (walls[0], walls[walls.size - 1])
-  if walls.size <= 2 {
+  (west, east) = (boundaries[0], boundaries[boundaries.size - 1])
+  if boundaries.size <= 2 {
     add_swaps(edit pins, spans, west, east)
     return
   }
 
   split = stairs.split(spans, west, east)
   for span in split.rest {
-    (start, end) = (max(west, first_wall(span)), min(east, last_wall(span)))
+    (start, end) = (max(west, first_boundary(span)), min(east, last_boundary(span)))
     first = split.stairs.partition_point(stair => is_under(stair, span, start))
     last = split.stairs.partition_point(stair => is_under(stair, span, end))
     for stair in split.stairs[min(first, last)..max(first, last)] {
@@ -58,17 +58,25 @@ fn add_crossings(edit pins: Set<Point>, spans: [Span], walls: [Wall]) {
     }
   }
 
-  half = walls.size / 2
-  middle = walls[half]
+  half = boundaries.size / 2
+  middle = boundaries[half]
 
-  // allow(deep-input): each call has half of the walls.
-  add_crossings(edit pins, split.rest.filter(span => first_wall(span) < middle), walls[..half + 1])
-  add_crossings(edit pins, split.rest.filter(span => last_wall(span) > middle), walls[half..])
+  // allow(deep-input): each call has half of the boundaries.
+  add_crossings(
+    edit pins,
+    split.rest.filter(span => first_boundary(span) < middle),
+    boundaries[..half + 1],
+  )
+  add_crossings(
+    edit pins,
+    split.rest.filter(span => last_boundary(span) > middle),
+    boundaries[half..],
+  )
 }
 
 // Of spans that run right across a slab, two cross just if they change places. An insertion sort
 // swaps each such pair once.
-fn add_swaps(edit pins: Set<Point>, take spans: List<Span>, west: Wall, east: Wall) {
+fn add_swaps(edit pins: Set<Point>, take spans: List<Span>, west: Boundary, east: Boundary) {
   spans.sort_with((a, b) => is_under(a, b, west))
   for next in 1..spans.size {
     var at = next

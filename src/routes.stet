@@ -3,7 +3,7 @@
 import ./geometry { Point, Segment }
 import ./pins { pins_of }
 import ./rounding { Span, rounds_to }
-import ./stairs { Wall }
+import ./stairs { Boundary }
 
 // The pins that each span reaches, other than its own ends, in no order.
 type Stops = Map<Span, List<Point>>
@@ -71,8 +71,11 @@ fn add_stops(edit stops: Stops, spans: [Span], pins: [Point]) {
 
   // The cells stick out past the pins, so the stairs have to go on for a unit more each way.
   rest = if west > Int.min_value() and east < Int.max_value() {
-    split =
-      stairs.split(spans, Wall { x: west - 1, is_past: true }, Wall { x: east + 1, is_past: false })
+    split = stairs.split(
+      spans,
+      Boundary { x: west - 1, is_past: true },
+      Boundary { x: east + 1, is_past: false },
+    )
     for pin in pins { add_pin(edit stops, split.stairs, pin) }
     split.rest
   } else {
@@ -90,10 +93,10 @@ fn add_stops(edit stops: Stops, spans: [Span], pins: [Point]) {
 }
 
 // The stairs that reach a pin are next to each other.
-fn add_pin(edit stops: Stops, steps: [Span], pin: Point) {
+fn add_pin(edit stops: Stops, stairs: [Span], pin: Point) {
   claim if are_reached(old stops) { are_reached(stops) }
 
-  for span in steps[steps.partition_point(stair => stair.passing(pin) == :under)..] {
+  for span in stairs[stairs.partition_point(stair => stair.passing(pin) == :under)..] {
     if not span.reaches(pin) { break }
     stops.get_or_insert(span, []).push(pin)
   }

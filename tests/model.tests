@@ -38,7 +38,7 @@ pub fn without_clashes(segments: [Segment]) -> List<Segment> {
 // numbers for the others, and twice the area of each bounded face.
 pub data Faces { by_side: List<Int>, doubled_areas: Map<Int, Int> }
 
-// A segment's heights at the two walls of a slab, and which of its sides is the upper one.
+// A segment's heights at the two boundaries of a slab, and which of its sides is the upper one.
 data Span { west: F64, east: F64, upper_side: Int }
 
 // The part of a slab between two neighboring spans.
@@ -50,18 +50,18 @@ const shear = 1000
 // Cuts the plane into upright slabs at every junction, and floods the cells between the segments.
 // It walks no loops, and orders nothing by angle.
 pub fn faces(segments: [Segment]) -> Faces {
-  walls = junctions(segments).map(sheared).sorted()
+  boundaries = junctions(segments).map(sheared).sorted()
   var flood = graph.UnionFind.new(), cell_of = List.filled(2 * segments.size, 0)
   var areas = [0.0].list(), previous = List<Cell>()
-  for at in 1..walls.size {
-    spans = spans_between(segments, walls[at - 1], walls[at])
+  for at in 1..boundaries.size {
+    spans = spans_between(segments, boundaries[at - 1], boundaries[at])
     var cells = List<Cell>()
     for level in 0..=spans.size {
       floor = spans.get(level - 1) else far_away(-1.0)
       ceiling = spans.get(level) else far_away(1.0)
       cell = Cell { floor, ceiling, number: areas.size }
       heights = ceiling.west - floor.west + ceiling.east - floor.east
-      areas.push(heights * F64(walls[at] - walls[at - 1]) / F64(shear))
+      areas.push(heights * F64(boundaries[at] - boundaries[at - 1]) / F64(shear))
       if level > 0 { cell_of[floor.upper_side] = cell.number }
       if level < spans.size { cell_of[ceiling.upper_side ^ 1] = cell.number }
       if level == 0 or level == spans.size { _ = flood.union(0, cell.number) }
