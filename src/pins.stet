@@ -2,7 +2,8 @@
 
 import ./geometry { Point }
 import ./rounding { Span, crossing }
-import ./stairs { Boundary, first_boundary, is_under, last_boundary }
+import ./stairs { Boundary, Slab, Split, is_under, slab_of, split }
+import ./uprights
 
 // Returns each pin once, in order. The time grows with the spans and with the pairs that cross.
 pub fn pins_of(spans: [Span]) -> List<Point> {
@@ -11,28 +12,14 @@ pub fn pins_of(spans: [Span]) -> List<Point> {
   var pins = Set<Point>(), boundaries = List<Boundary>()
   for span in spans {
     pins.extend([span.from, span.to])
-    boundaries.extend([first_boundary(span), last_boundary(span)])
+    slab = slab_of(span)
+    boundaries.extend([slab.west, slab.east])
   }
 
   boundaries.sort()
   boundaries.dedup()
-  add_crossings(edit pins, join_uprights(spans), boundaries)
+  add_crossings(edit pins, uprights.join_overlapping(spans), boundaries)
   pins.keys().sorted()
-}
-
-// Makes one span of upright ones that overlap, which between them have the same crossings. Each is
-// taken to lean, so otherwise it would seem to cross every other that lies inside it.
-fn join_uprights(spans: [Span]) -> List<Span> {
-  var runs = List<Span>()
-  for span in spans.filter(Span.is_upright).sorted_by(each => each.from) {
-    if edit runs.last() is some(run) and span.from < run.to {
-      run.to = max(run.to, span.to)
-    } else {
-      runs.push(span)
-    }
-  }
-
-  spans.filter(span => not span.is_upright()) + runs
 }
 
 // Adds the crossings between the first boundary and the last. Each span is in that slab for some
@@ -42,18 +29,18 @@ fn add_crossings(edit pins: Set<Point>, spans: [Span], boundaries: [Boundary]) {
   claim terminates
 
   if spans.size < 2 { return }
-  (west, east) = (boundaries[0], boundaries[boundaries.size - 1])
+  slab = Slab { west: boundaries[0], east: boundaries[boundaries.size - 1] }
   if boundaries.size <= 2 {
-    add_swaps(edit pins, spans, west, east)
+    add_swaps(edit pins, spans, slab)
     return
   }
 
-  split = stairs.split(spans, west, east)
-  for span in split.rest {
-    (start, end) = (max(west, first_boundary(span)), min(east, last_boundary(span)))
-    first = split.stairs.partition_point(stair => is_under(stair, span, start))
-    last = split.stairs.partition_point(stair => is_under(stair, span, end))
-    for stair in split.stairs[min(first, last)..max(first, last)] {
+  Split { stairs, rest } = split(spans, slab)
+  for span in rest {
+    (start, end) = (max(slab.west, slab_of(span).west), min(slab.east, slab_of(span).east))
+    first = stairs.partition_point(stair => is_under(stair, span, start))
+    last = stairs.partition_point(stair => is_under(stair, span, end))
+    for stair in stairs[min(first, last)..max(first, last)] {
       if crossing(span, stair) is some(pin) { pins.add(pin) }
     }
   }
@@ -62,25 +49,17 @@ fn add_crossings(edit pins: Set<Point>, spans: [Span], boundaries: [Boundary]) {
   middle = boundaries[half]
 
   // allow(deep-input): each call has half of the boundaries.
-  add_crossings(
-    edit pins,
-    split.rest.filter(span => first_boundary(span) < middle),
-    boundaries[..half + 1],
-  )
-  add_crossings(
-    edit pins,
-    split.rest.filter(span => last_boundary(span) > middle),
-    boundaries[half..],
-  )
+  add_crossings(edit pins, rest.filter(span => slab_of(span).west < middle), boundaries[..half + 1])
+  add_crossings(edit pins, rest.filter(span => slab_of(span).east > middle), boundaries[half..])
 }
 
 // Of spans that run right across a slab, two cross just if they change places. An insertion sort
 // swaps each such pair once.
-fn add_swaps(edit pins: Set<Point>, take spans: List<Span>, west: Boundary, east: Boundary) {
-  spans.sort_with((a, b) => is_under(a, b, west))
+fn add_swaps(edit pins: Set<Point>, take spans: List<Span>, slab: Slab) {
+  spans.sort_with((a, b) => is_under(a, b, slab.west))
   for next in 1..spans.size {
     var at = next
-    while at > 0 and is_under(spans[at], spans[at - 1], east) {
+    while at > 0 and is_under(spans[at], spans[at - 1], slab.east) {
       if crossing(spans[at], spans[at - 1]) is some(pin) { pins.add(pin) }
       spans.swap(at, at - 1)
       at -= 1

@@ -3,7 +3,7 @@
 import ./geometry { Point, Segment }
 import ./pins { pins_of }
 import ./rounding { Span, rounds_to }
-import ./stairs { Boundary }
+import ./stairs { Slab, just_before, just_past }
 
 // The pins that each span reaches, other than its own ends, in no order.
 type Stops = Map<Span, List<Point>>
@@ -69,13 +69,11 @@ fn add_stops(edit stops: Stops, spans: [Span], pins: [Point]) {
     return
   }
 
-  // The cells stick out past the pins, so the stairs have to go on for a unit more each way.
+  // The cells stick out past the pins, so the stairs have to go on for a unit more each way. No
+  // span can do that at either end of Int, so there the stairs are skipped. They're only for speed,
+  // since each span that isn't one is tried again on each half of the pins.
   rest = if west > Int.min_value() and east < Int.max_value() {
-    split = stairs.split(
-      spans,
-      Boundary { x: west - 1, is_past: true },
-      Boundary { x: east + 1, is_past: false },
-    )
+    split = stairs.split(spans, Slab { west: just_past(west - 1), east: just_before(east + 1) })
     for pin in pins { add_pin(edit stops, split.stairs, pin) }
     split.rest
   } else {

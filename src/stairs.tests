@@ -23,6 +23,14 @@ test "so does an upright one, at either end and whatever the other's slope" {
   expect is_under(under, floor, boundary) and not is_under(floor, under, boundary)
 }
 
+test "an upright span leans, so it changes places with one that it crosses" {
+  (post, rail) = (span((2, 0), (2, 9)), span((0, 3), (4, each(-2, 3, 14))))
+  Slab { west, east } = slab_of(post)
+  expect west == just_before(2) and east == just_past(2)
+  expect is_under(post, rail, west) and not is_under(rail, post, west)
+  expect is_under(rail, post, east) and not is_under(post, rail, east)
+}
+
 test "heights are told apart across the whole range of Int" {
   (low, high) = (Int.min_value(), Int.max_value())
   (longer, shorter) = (span((low, low), (high, low + 1)), span((low, low), (high - 1, low + 1)))
@@ -33,6 +41,6 @@ test "heights are told apart across the whole range of Int" {
 test "spans that share an end or run together are all stairs" {
   fan = [span((0, 0), (9, 4)), span((0, 4), (9, 4)), span((0, 4), (9, 4)), span((0, 4), (9, 8))]
   others = [span((1, 0), (9, 0)), span((0, 5), (9, 0))]
-  found = split(others + fan.reversed(), first_boundary(fan[0]), last_boundary(fan[0]))
+  found = split(others + fan.reversed(), slab_of(fan[0]))
   expect found == Split { stairs: fan, rest: others }
 }
