@@ -1,37 +1,10 @@
 // Assembles, reports and erases large drawings, in the shapes that would make a step quadratic.
 // Every line's faces and rings are checked, and a clash has to be found wherever it's put.
 
-import faces { Face, FaceId, Point, Segment, Sides, outside }
-import random
+import faces { Face, FaceId, Segment, Sides, outside }
+import ./shapes { add, add_box, grid, shuffled }
 
 const size = 200_000
-
-fn add(edit segments: List<Segment>, from: (Int, Int), to: (Int, Int)) {
-  segments.push(Segment {
-    label: "{segments.size}",
-    from: Point { x: from.0, y: from.1 },
-    to: Point { x: to.0, y: to.1 },
-  })
-}
-
-fn add_box(edit segments: List<Segment>, west: Int, south: Int, east: Int, north: Int) {
-  add(edit segments, (west, south), (east, south))
-  add(edit segments, (east, south), (east, north))
-  add(edit segments, (east, north), (west, north))
-  add(edit segments, (west, north), (west, south))
-}
-
-fn grid(cells: Int) -> List<Segment> {
-  var segments = List<Segment>()
-  for i in 0..=cells {
-    for j in 0..cells {
-      add(edit segments, (i, j), (i, j + 1))
-      add(edit segments, (j, i), (j + 1, i))
-    }
-  }
-
-  segments
-}
 
 // The sweep crosses all of these at once, and always changes its list in the middle.
 fn nested_boxes(count: Int) -> List<Segment> {
@@ -62,10 +35,9 @@ data Totals { faces: Int, doubled_area: Int, junctions: Int, pieces: Int }
 // `sides_of` says which faces are beside the line at each position.
 fn exercise(name: Str, segments: [Segment], totals: Totals, sides_of: fn(Int) -> Sides) {
   labels = segments.map(segment => segment.label)
-  var shuffled = copy segments, rng = random.new(1)
-  rng.shuffle(edit shuffled)
+  heap = shuffled(segments)
   start = Clock.monotonic()
-  var drawing = faces.assemble(shuffled)
+  var drawing = faces.assemble(heap)
   assembled = Clock.monotonic()
 
   all = drawing.faces()

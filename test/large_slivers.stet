@@ -4,33 +4,9 @@
 import big { Nat }
 import faces { Area, Drawing, Point, Segment }
 import random
+import ./shapes { add, add_ring, grid, shuffled }
 
 const size = 1_000_000
-
-fn add(edit segments: List<Segment>, from: (Int, Int), to: (Int, Int)) {
-  segments.push(Segment {
-    label: "{segments.size}",
-    from: Point { x: from.0, y: from.1 },
-    to: Point { x: to.0, y: to.1 },
-  })
-}
-
-fn add_ring(edit segments: List<Segment>, corners: [(Int, Int)]) {
-  for at, corner in corners { add(edit segments, corner, corners[(at + 1) % corners.size]) }
-}
-
-// Cells of area 1. Each one's lines tie, so it goes to the outside by its west wall.
-fn grid(cells: Int) -> List<Segment> {
-  var segments = List<Segment>()
-  for i in 0..=cells {
-    for j in 0..cells {
-      add(edit segments, (i, j), (i, j + 1))
-      add(edit segments, (j, i), (j + 1, i))
-    }
-  }
-
-  segments
-}
 
 // Cells with an area of about 64, whose corners are each up to 2 out. Those on the edge may go to
 // the outside, and the others merge with each other.
@@ -101,11 +77,7 @@ fn ragged_room(parts: Int) -> List<Segment> {
   segments
 }
 
-fn shuffled_drawing(take segments: List<Segment>) -> Drawing {
-  var rng = random.new(1)
-  rng.shuffle(edit segments)
-  faces.assemble(segments)
-}
+fn shuffled_drawing(take segments: List<Segment>) -> Drawing { faces.assemble(shuffled(segments)) }
 
 // Clears with a limit of 2 to the given power, and returns the number of bounded faces left.
 fn clear(name: Str, take drawing: Drawing, power: Size) -> Int {
@@ -137,6 +109,8 @@ fn expect_faces(name: Str, take drawing: Drawing, power: Size, expected: Int) {
 
 fn main() {
   cells = (size / 2).isqrt()
+
+  // Each square's lines tie, so it goes to the outside by its west wall.
   squares = shuffled_drawing(grid(cells))
   expect_faces("grid", squares, 0, cells * cells)
   expect_faces("grid", squares, 5, 0)

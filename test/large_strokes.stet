@@ -1,16 +1,8 @@
 // Assembles, traces and erases large heaps of strokes, in the shapes that would make a step
 // quadratic.
 
-import faces { Point, Segment }
-import random
-
-fn add(edit strokes: List<Segment>, from: (Int, Int), to: (Int, Int)) {
-  strokes.push(Segment {
-    label: "{strokes.size}",
-    from: Point { x: from.0, y: from.1 },
-    to: Point { x: to.0, y: to.1 },
-  })
-}
+import faces { Segment }
+import ./shapes { add, shuffled }
 
 // Each stroke of one set crosses all of the other, and sticks out at both ends. If they lean,
 // hardly any crossing is at a whole point.
@@ -72,9 +64,8 @@ fn retraced(count: Int) -> List<Segment> {
 // What's known of a shape from how it's drawn. `steps` counts a line once for each of its strokes.
 data Totals { lines: Int, steps: Int, faces: Int, pieces: Int }
 
-fn exercise(name: Str, take strokes: List<Segment>, expected: Totals) {
-  var rng = random.new(1)
-  rng.shuffle(edit strokes)
+fn exercise(name: Str, take shape: List<Segment>, expected: Totals) {
+  strokes = shuffled(shape)
   start = Clock.monotonic()
   var sketch = faces.assemble_strokes(strokes)
   assembled = Clock.monotonic()

@@ -3,14 +3,7 @@
 
 import faces { Point, Segment }
 import random
-
-fn add(edit strokes: List<Segment>, from: (Int, Int), to: (Int, Int)) {
-  strokes.push(Segment {
-    label: "{strokes.size}",
-    from: Point { x: from.0, y: from.1 },
-    to: Point { x: to.0, y: to.1 },
-  })
-}
+import ./shapes { add }
 
 // A stroke between every two of some points, which are 10 apart along x = 0.
 fn every_pair(points: Int) -> List<Segment> {
