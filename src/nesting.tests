@@ -1,8 +1,8 @@
 import ./geometry { Segment }
 import ./junctions { sorted_spokes }
 import ./sweep { sides_below }
+import /tests/inputs { GridSegment, box, floor_plan, segments_of }
 import /tests/model
-import /tests/sketches { Stroke, box, floor_plan, segments_of }
 
 fn nesting_of(segments: [Segment]) -> Nesting {
   spokes = sorted_spokes(segments)
@@ -27,8 +27,8 @@ fn expect_faces_of_model(segments: [Segment]) {
   expect nesting.piece_count == model.piece_count(segments)
 }
 
-test "crowded strokes have the model's faces" (strokes: List<Stroke>) {
-  expect_faces_of_model(model.without_clashes(segments_of(strokes)))
+test "crowded lines have the model's faces" (crowd: List<GridSegment>) {
+  expect_faces_of_model(model.without_clashes(segments_of(crowd)))
 }
 
 test "floor plans have the model's faces" (seed: u64) { expect_faces_of_model(floor_plan(seed)) }

@@ -1,5 +1,5 @@
 import ./geometry { Segment }
-import /tests/sketches { Stroke, scribble, segment, segments_of }
+import /tests/inputs { GridSegment, scribble, segment, segments_of }
 
 fn spans_of(strokes: [Segment]) -> List<Span> {
   strokes.filter_map(stroke => Span.between(stroke.from, stroke.to))
@@ -33,8 +33,8 @@ fn expect_pins_of_every_pair(spans: [Span]) {
   expect pins_of(spans) == expected.keys().sorted()
 }
 
-test "crowded strokes have the pins that trying every pair finds" (strokes: List<Stroke>) {
-  expect_pins_of_every_pair(spans_of(segments_of(strokes)))
+test "crowded strokes have the pins that trying every pair finds" (crowd: List<GridSegment>) {
+  expect_pins_of_every_pair(spans_of(segments_of(crowd)))
 }
 
 test "scribbles have the pins that trying every pair finds" (seed: u64, count: u8) {

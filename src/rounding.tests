@@ -1,5 +1,5 @@
 import ./geometry { Segment }
-import /tests/sketches { scribble, segment }
+import /tests/inputs { scribble, segment }
 import /tests/stroke_model
 
 fn span(from: (Int, Int), to: (Int, Int)) -> Span {

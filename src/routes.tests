@@ -1,4 +1,4 @@
-import /tests/sketches { Stroke, scribble, segment, segments_of }
+import /tests/inputs { GridSegment, scribble, segment, segments_of }
 import /tests/stroke_model
 
 fn first_route(strokes: [Segment]) -> List<(Int, Int)> {
@@ -27,8 +27,8 @@ test "a stroke with no length has no pins, and cuts nothing" {
   expect routes.map(route => route.size) == [2, 0]
 }
 
-test "crowded strokes take the model's routes" (strokes: List<Stroke>) {
-  segments = segments_of(strokes)
+test "crowded strokes take the model's routes" (crowd: List<GridSegment>) {
+  segments = segments_of(crowd)
   expect routes_of(segments) == stroke_model.routes(segments)
 }
 

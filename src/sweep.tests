@@ -1,7 +1,7 @@
 import ./geometry { Segment }
 import ./junctions { left_side, right_side, sorted_spokes }
+import /tests/inputs { GridSegment, segment, segments_of }
 import /tests/model
-import /tests/sketches { Stroke, segment, segments_of }
 
 test "a junction finds the nearest line below it" {
   segments = [
@@ -37,12 +37,12 @@ fn expect_verdict_of_model(segments: [Segment]) {
   expect model.without_clashes(segments).size == segments.size
 }
 
-test "a heap of strokes is refused just when two of them clash" (strokes: List<Stroke>) {
-  expect_verdict_of_model(segments_of(strokes))
+test "a heap of lines is refused just when two of them clash" (crowd: List<GridSegment>) {
+  expect_verdict_of_model(segments_of(crowd))
 }
 
-test "one bad stroke is found among good ones" (strokes: List<Stroke>, extra: Stroke) {
-  expect_verdict_of_model(model.without_clashes(segments_of(strokes)) + segments_of([extra]))
+test "one bad line is found among good ones" (crowd: List<GridSegment>, extra: GridSegment) {
+  expect_verdict_of_model(model.without_clashes(segments_of(crowd)) + segments_of([extra]))
 }
 
 test "every three segments on a 3 by 3 grid get the model's verdict" {

@@ -110,7 +110,7 @@ fn fan_sides(count: Int, line: Int) -> Sides {
   Sides { left: if line == count { outside } else { line + 1 }, right: line }
 }
 
-// Adds a stroke that crosses the south or the north wall of one box, near the east end, so that the
+// Adds a line that crosses the south or the north wall of one box, near the east end, so that the
 // sweep has come a long way and has to look either up or down to find it.
 fn refuse_stray(boxes: Int, reach: Int, is_north: Bool) {
   var segments = List<Segment>()
@@ -124,7 +124,7 @@ fn refuse_stray(boxes: Int, reach: Int, is_north: Bool) {
     return
   }
 
-  panic("a stroke across line {wall} was accepted")
+  panic("a stray line across line {wall} was accepted")
 }
 
 fn main() {

@@ -1,8 +1,8 @@
 import big
 import faces { Area, Sides, assemble, outside }
 import ./checks { area_text, expect_like_model }
+import ./inputs { GridSegment, box, floor_plan, polygon, segment, segments_of }
 import ./model
-import ./sketches { Stroke, box, floor_plan, polygon, segment, segments_of }
 
 test "no lines leave only the outside" {
   drawing = assemble([])
@@ -55,8 +55,8 @@ test "areas can be added up and printed" {
   expect Area { doubled: big.Nat.zero() }.text() == "0"
 }
 
-test "crowded strokes agree with the model" (strokes: List<Stroke>) {
-  segments = model.without_clashes(segments_of(strokes))
+test "crowded lines agree with the model" (crowd: List<GridSegment>) {
+  segments = model.without_clashes(segments_of(crowd))
   expect_like_model(assemble(segments), segments)
 }
 

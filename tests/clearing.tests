@@ -4,7 +4,7 @@ import big { Nat }
 import faces { Area, Drawing, ErasedLine, FaceId, Segment, assemble, assemble_strokes, outside }
 import random
 import ./checks { Placed, expect_like_model, expect_traced_like_model, layout, placed, reversed }
-import ./sketches { Stroke, floor_plan, parcels, scribble, segment, segments_of, town }
+import ./inputs { GridSegment, floor_plan, parcels, scribble, segment, segments_of, town }
 import ./sliver_model
 import ./stroke_model { Model }
 
@@ -89,8 +89,8 @@ fn expect_sketch_cleared_like_model(strokes: [Segment], seed: u64) {
   }
 }
 
-test "crowded strokes are cleared as the model clears them" (strokes: List<Stroke>, seed: u64) {
-  expect_sketch_cleared_like_model(segments_of(strokes), seed)
+test "crowded strokes are cleared as the model clears them" (crowd: List<GridSegment>, seed: u64) {
+  expect_sketch_cleared_like_model(segments_of(crowd), seed)
 }
 
 test "scribbles of any size are cleared as the model clears them" (seed: u64) {
@@ -152,8 +152,8 @@ fn expect_export_cleared_alike(strokes: [Segment], seed: u64) {
   expect cleared_strokes(exported(strokes, edit rng), limit) == cleared_strokes(strokes, limit)
 }
 
-test "any export of crowded strokes clears alike" (strokes: List<Stroke>, seed: u64) {
-  expect_export_cleared_alike(segments_of(strokes), seed)
+test "any export of crowded strokes clears alike" (crowd: List<GridSegment>, seed: u64) {
+  expect_export_cleared_alike(segments_of(crowd), seed)
 }
 
 test "any export of a scribble clears alike" (seed: u64) {

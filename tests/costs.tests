@@ -4,9 +4,9 @@
 import faces { Drawing, FaceId, Segment, assemble }
 import random
 import sim
-import ./sketches { box, floor_plan, segment }
+import ./inputs { box, floor_plan, segment }
 
-// Short upright strokes, in a row that runs east from (0, y).
+// Short upright lines, in a row that runs east from (0, y).
 fn hatching(count: Int, y: Int = 0) -> List<Segment> {
   List.filled_by(count, at => segment("hatch {y}.{at}", (at, y), (at, y + 1)))
 }
@@ -16,9 +16,9 @@ fn cost_of_report(drawing: Drawing, face: FaceId) -> Int {
 }
 
 test "a room whose hatching was erased is as cheap to report as a bare one" {
-  (walls, strokes) = (box("wall", -1, -1, 1000, 2), hatching(1000))
-  var cleaned = assemble(walls + strokes)
-  for stroke in strokes { _ = cleaned.erase(stroke.label) }
+  (walls, lines) = (box("wall", -1, -1, 1000, 2), hatching(1000))
+  var cleaned = assemble(walls + lines)
+  for line in lines { _ = cleaned.erase(line.label) }
   expect cost_of_report(cleaned, 1) == cost_of_report(assemble(walls), 1)
 }
 
@@ -57,9 +57,9 @@ test "a crowded room is cheap to merge into ever larger ones" {
 }
 
 test "erasing costs no more than assembling, wherever the lines are crowded" (seed: u64) {
-  var rng = random.new(seed), walls = frames(1 + rng.below(50)), strokes = List<Segment>()
+  var rng = random.new(seed), walls = frames(1 + rng.below(50)), lines = List<Segment>()
   for frame in walls.chunks(4) {
-    if rng.below(8) == 0 { strokes += hatching(rng.below(200), frame[0].from.y + 1) }
+    if rng.below(8) == 0 { lines += hatching(rng.below(200), frame[0].from.y + 1) }
   }
 
   match each(0..3) {
@@ -68,5 +68,5 @@ test "erasing costs no more than assembling, wherever the lines are crowded" (se
     else => rng.shuffle(edit walls)
   }
 
-  expect_cheap_erasing(walls + strokes)
+  expect_cheap_erasing(walls + lines)
 }

@@ -3,11 +3,11 @@
 import faces { Segment, assemble, assemble_strokes }
 import random
 import ./checks { expect_like_model, expect_traced_like_model, layout, reversed, steps_of }
-import ./sketches { Stroke, floor_plan, scribble, segment, segments_of }
+import ./inputs { GridSegment, floor_plan, scribble, segment, segments_of }
 import ./stroke_model { Model }
 
-test "crowded strokes have the lines and the faces of the models" (strokes: List<Stroke>) {
-  segments = segments_of(strokes)
+test "crowded strokes have the lines and the faces of the models" (crowd: List<GridSegment>) {
+  segments = segments_of(crowd)
   (sketch, expected) = (assemble_strokes(segments), Model(segments))
   expect_traced_like_model(sketch, expected)
   expect_like_model(sketch.drawing, expected.lines)

@@ -1,8 +1,8 @@
 import faces { Merge, Segment, Sides, UnknownLine, assemble, outside }
 import random
 import ./checks { area_text, expect_like_model, face_of }
+import ./inputs { GridSegment, box, floor_plan, polygon, segment, segments_of }
 import ./model
-import ./sketches { Stroke, box, floor_plan, polygon, segment, segments_of }
 
 test "the larger face keeps its id, and gains the other's area" {
   var drawing = assemble(box("a", 0, 0, 5, 5) + box("b", 1, 1, 4, 4) + box("c", 7, 0, 8, 1))
@@ -63,8 +63,8 @@ fn expect_erasing_like_model(take segments: List<Segment>, seed: u64) {
   }
 }
 
-test "crowded strokes agree with the model after each erasure" (strokes: List<Stroke>, seed: u64) {
-  expect_erasing_like_model(model.without_clashes(segments_of(strokes)), seed)
+test "crowded lines agree with the model after each erasure" (crowd: List<GridSegment>, seed: u64) {
+  expect_erasing_like_model(model.without_clashes(segments_of(crowd)), seed)
 }
 
 test "floor plans agree with the model after each erasure" (seed: u64) {

@@ -3,8 +3,8 @@ import faces {
 }
 import random
 import ./checks { area_text, expect_traced_like_model, merged, reversed, steps_of, traced }
-import ./sketches {
-  Stroke, compass_box, four_rooms, odd_labels, scribble, segment, segments_of, two_parcels,
+import ./inputs {
+  GridSegment, compass_box, four_rooms, odd_labels, scribble, segment, segments_of, two_parcels,
 }
 import ./stroke_model { Model }
 
@@ -95,8 +95,11 @@ fn expect_erasing_like_model(strokes: [Segment], seed: u64) {
   expect sketch.drawing.segment_count() == 0
 }
 
-test "crowded strokes agree with the model after each erasure" (strokes: List<Stroke>, seed: u64) {
-  expect_erasing_like_model(segments_of(strokes), seed)
+test "crowded strokes agree with the model after each erasure" (
+  crowd: List<GridSegment>,
+  seed: u64,
+) {
+  expect_erasing_like_model(segments_of(crowd), seed)
 }
 
 test "scribbles agree with the model after each erasure" (seed: u64) {

@@ -1,7 +1,7 @@
 import faces { Segment, assemble }
 import ./checks { expect_verdict_of_model }
+import ./inputs { GridSegment, box, segment, segments_of }
 import ./model
-import ./sketches { Stroke, box, segment, segments_of }
 
 fn refusal(segments: [Segment]) -> Text {
   _ = assemble(segments) catch e { return e.text() }
@@ -44,16 +44,16 @@ test "labels are compared byte for byte, and may be empty" {
 
 type Label = Int where 0 <= it <= 11
 
-test "a heap with any mix of flaws gets the model's verdict" (heap: List<(Label, Stroke)>) {
+test "a heap with any mix of flaws gets the model's verdict" (heap: List<(Label, GridSegment)>) {
   expect_verdict_of_model(heap.map(((label, line)) => segment("{label}", line.from, line.to)))
 }
 
 test "one stray line among good ones gets the model's verdict" (
-  strokes: List<Stroke>,
-  stray: Stroke,
+  crowd: List<GridSegment>,
+  stray: GridSegment,
   place: u8,
 ) {
-  var segments = model.without_clashes(segments_of(strokes))
+  var segments = model.without_clashes(segments_of(crowd))
   segments.insert(Int(place) % (segments.size + 1), segment("stray", stray.from, stray.to))
   expect_verdict_of_model(segments)
 }

@@ -1,7 +1,7 @@
 import faces { Face, Neighbor, Point, Segment, assemble, outside }
 import random
 import ./checks { face_of, reversed }
-import ./sketches { box, floor_plan, polygon, segment }
+import ./inputs { box, floor_plan, polygon, segment }
 
 test "a room reports its outline, holes, neighbors and loose lines" {
   tie = segment("tie", (0, 0), (2, 2))

@@ -1,5 +1,5 @@
-// A slow version of clearing slivers, for any coordinates. It follows the ticket's words, and only
-// asks the package for the faces that it begins with.
+// A slow version of clearing slivers, for any coordinates. It follows the three steps under
+// "Slivers" in README.md, and only asks the package for the faces that it begins with.
 
 import big { Integer }
 import faces { Area, Drawing, Erased, ErasedLine, FaceId, Merge, Segment, outside }

@@ -1,7 +1,7 @@
 import big
 import faces { Area, Drawing, ErasedLine, FaceId, Segment, assemble, assemble_strokes, outside }
 import ./checks { area_text, merged, reversed, steps_of }
-import ./sketches { box, compass_box, segment }
+import ./inputs { box, compass_box, segment }
 
 fn halves(count: u64) -> Area { Area { doubled: big.Nat.from_u64(count) } }
 

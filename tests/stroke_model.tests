@@ -1,5 +1,5 @@
-// A slow version of how strokes are cut, for any coordinates. It follows the ticket's words, and
-// shares none of the package's code or methods.
+// A slow version of how strokes are cut, for any coordinates. It follows the rules under "Strokes"
+// in README.md and NOTES.md, and shares none of the package's code or methods.
 
 import big { Integer }
 import /src/geometry { Point, Segment }

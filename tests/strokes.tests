@@ -1,7 +1,7 @@
 import faces { Point, RepeatedStroke, Segment, Sides, Sketch, assemble, assemble_strokes, outside }
 import random
 import ./checks { area_text, face_of, reversed, steps_of, traced }
-import ./sketches { compass_box, four_rooms, odd_labels, segment, two_parcels }
+import ./inputs { compass_box, four_rooms, odd_labels, segment, two_parcels }
 
 fn areas(sketch: Sketch) -> List<Text> {
   sketch.drawing.faces().filter_map(face => face.area?.text())

@@ -3,8 +3,8 @@
 import faces { Point, Segment, assemble }
 import random
 import ./checks { expect_like_model }
+import ./inputs { town }
 import ./model
-import ./sketches { town }
 
 test "a town agrees with the model, as assembled and as its lines are erased" {
   set_time_limit(120s)

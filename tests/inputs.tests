@@ -1,4 +1,4 @@
-// Makes drawings for the tests.
+// Builds the segments that the tests hand to the package, as lines or as strokes.
 
 import random
 import ./model
@@ -8,15 +8,15 @@ pub fn segment(label: Str, from: (Int, Int), to: (Int, Int)) -> Segment {
   Segment { label, from: Point { x: from.0, y: from.1 }, to: Point { x: to.0, y: to.1 } }
 }
 
-// The grid is small, so that strokes often share ends, line up and stand upright.
+// The grid is small, so that segments often share ends, line up and stand upright.
 pub type Tick = Int where 0 <= it <= 4
 
-pub data Stroke { from: (Tick, Tick), to: (Tick, Tick) }
+pub data GridSegment { from: (Tick, Tick), to: (Tick, Tick) }
 
-// Labels each stroke by its position, and leaves out those with no length.
-pub fn segments_of(strokes: [Stroke]) -> List<Segment> {
+// Labels each segment by its position, and leaves out those with no length.
+pub fn segments_of(crowd: [GridSegment]) -> List<Segment> {
   List
-    .filled_by(strokes.size, at => segment("{at}", strokes[at].from, strokes[at].to))
+    .filled_by(crowd.size, at => segment("{at}", crowd[at].from, crowd[at].to))
     .filter(each => each.from != each.to)
 }
 
@@ -32,8 +32,8 @@ pub fn box(name: Str, west: Int, south: Int, east: Int, north: Int) -> List<Segm
   polygon(name, [(west, south), (east, south), (east, north), (west, north)])
 }
 
-// A drawing with no clashes. Strokes alone seldom make islands, so this has nested boxes too, with
-// triangles and strokes that often start at their corners.
+// A drawing with no clashes. Random lines seldom make islands, so this has nested boxes too, with
+// triangles and single lines that often start at their corners.
 pub fn floor_plan(seed: u64) -> List<Segment> {
   var rng = random.new(seed), segments = List<Segment>()
   for room in 0..1 + rng.below(3) {
