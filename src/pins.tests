@@ -1,9 +1,4 @@
-import ./geometry { Segment }
-import /tests/inputs { GridSegment, scribble, segment, segments_of }
-
-fn spans_of(strokes: [Segment]) -> List<Span> {
-  strokes.filter_map(stroke => Span.between(stroke.from, stroke.to))
-}
+import /tests/inputs { GridSegment, scribble, segment, segments_of, spans_of }
 
 test "an upright stroke crosses those that pass between its ends" {
   strokes = [

@@ -1,10 +1,6 @@
 import ./geometry { Segment }
-import /tests/inputs { scribble, segment }
+import /tests/inputs { scribble, segment, span }
 import /tests/stroke_model
-
-fn span(from: (Int, Int), to: (Int, Int)) -> Span {
-  Span { from: Point { x: from.0, y: from.1 }, to: Point { x: to.0, y: to.1 } }
-}
 
 test "halves go up, on both sides of zero" {
   expect crossing(span((0, 0), (3, 3)), span((0, 3), (3, 0))) == Point { x: 2, y: 2 }

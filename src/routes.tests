@@ -1,4 +1,4 @@
-import /tests/inputs { GridSegment, scribble, segment, segments_of }
+import /tests/inputs { GridSegment, scribble, segment, segments_of, spans_of }
 import /tests/stroke_model
 
 fn first_route(strokes: [Segment]) -> List<(Int, Int)> {
@@ -40,7 +40,7 @@ test "scribbles of any size take the model's routes" (seed: u64) {
 // The model is too slow for as many strokes as it takes to make long stairs.
 test "large scribbles miss no pin that they reach" (seed: u64, count: u8) {
   strokes = scribble(seed, count / 2)
-  pins = pins_of(strokes.filter_map(stroke => Span.between(stroke.from, stroke.to)))
+  pins = pins_of(spans_of(strokes))
   for at, route in routes_of(strokes) {
     span = Span.between(strokes[at].from, strokes[at].to) else continue
     expect route.sorted() == pins.filter(pin => span.reaches(pin))

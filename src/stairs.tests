@@ -1,8 +1,4 @@
-import ./geometry { Point }
-
-fn span(from: (Int, Int), to: (Int, Int)) -> Span {
-  Span { from: Point { x: from.0, y: from.1 }, to: Point { x: to.0, y: to.1 } }
-}
+import /tests/inputs { span }
 
 test "spans that meet change places from one side of that x to the other" {
   (rising, falling) = (span((0, 0), (2, 1)), span((0, 1), (2, 0)))

@@ -1,6 +1,7 @@
 import big
 import faces { Area, Sides, assemble, outside }
-import ./checks { area_text, expect_like_model }
+import ./answers { area_text }
+import ./checks { expect_like_model }
 import ./inputs { GridSegment, box, floor_plan, polygon, segment, segments_of }
 import ./model
 

@@ -1,13 +1,12 @@
 // Expectations that several tests share.
 
 import faces {
-  Drawing, ErasedLine, Face, FaceId, Line, Merge, Neighbor, Point, Ring, Segment, Sides, Sketch,
-  assemble, outside,
+  Drawing, Face, FaceId, Line, Neighbor, Ring, Segment, Sides, Sketch, assemble, outside,
 }
+import ./answers { steps_of }
+import ./inputs { reversed }
 import ./model
 import ./stroke_model { Model }
-
-pub fn area_text(drawing: Drawing, face: FaceId) -> Text { drawing.area(face)?.text() else "none" }
 
 // Expects a refusal just if there's a flaw, and that it's true of the lines that it names.
 pub fn expect_verdict_of_model(segments: [Segment]) {
@@ -120,42 +119,6 @@ fn doubled_area(ring: Ring) -> Int {
   }
 
   total
-}
-
-pub fn reversed(line: Segment) -> Segment { Segment { ..line, from: line.to, to: line.from } }
-
-pub fn face_of(drawing: Drawing, id: FaceId) -> Face { drawing.face(id) else panic("no such face") }
-
-// A stroke's lines, each with the faces on its left and its right.
-pub fn steps_of(sketch: Sketch, label: Str) -> List<(Text, FaceId, FaceId)> {
-  steps = sketch.stroke(label) else panic("no such stroke")
-  steps.map(step => (step.line, step.sides.left, step.sides.right))
-}
-
-// Where a line lies, and the faces on its left and right as seen from its lesser end.
-pub type Placed = (Point, Point, FaceId, FaceId)
-
-pub fn placed(from: Point, to: Point, sides: Sides) -> Placed {
-  if from < to { (from, to, sides.left, sides.right) } else { (to, from, sides.right, sides.left) }
-}
-
-// The remaining lines of those strokes, in order of where they lie.
-pub fn layout(sketch: Sketch, strokes: [Segment]) -> List<Placed> {
-  labels = Set.of(strokes.flat_map(stroke => steps_of(sketch, stroke.label).map(step => step.0)))
-  lines = labels.map(label => {
-    line = sketch.line(label) else panic("each step is a line")
-    placed(line.from, line.to, sketch.drawing.sides(label) else panic("every line has sides"))
-  })
-
-  lines.sorted()
-}
-
-pub fn traced(from: (Int, Int), to: (Int, Int), strokes: List<Text>) -> Line {
-  Line { from: Point { x: from.0, y: from.1 }, to: Point { x: to.0, y: to.1 }, strokes }
-}
-
-pub fn merged(label: Str, kept: Int, absorbed: Int) -> ErasedLine {
-  ErasedLine { label, outcome: :merged(Merge { kept, absorbed }) }
 }
 
 // Expects the sketch to have just the model's lines and strokes, with the faces that its drawing

@@ -3,8 +3,9 @@
 import big { Nat }
 import faces { Area, Drawing, ErasedLine, FaceId, Segment, assemble, assemble_strokes, outside }
 import random
-import ./checks { Placed, expect_like_model, expect_traced_like_model, layout, placed, reversed }
-import ./inputs { GridSegment, floor_plan, parcels, scribble, segment, segments_of, town }
+import ./answers { Placed, layout, placed }
+import ./checks { expect_like_model, expect_traced_like_model }
+import ./inputs { GridSegment, floor_plan, jumbled, parcels, scribble, segment, segments_of, town }
 import ./sliver_model
 import ./stroke_model { Model }
 
@@ -119,8 +120,7 @@ test "parcels that were each drawn whole are left as one face each" (seed: u64) 
 
 // The same plan as another program might export it, with other labels, directions and order.
 fn exported(segments: [Segment], edit rng: random.Rng) -> List<Segment> {
-  var mixed = segments.map(line => if rng.below(2) == 0 { line } else { reversed(line) })
-  rng.shuffle(edit mixed)
+  var mixed = jumbled(segments, edit rng)
   for at, edit line in mixed { line.label = "{at}" }
   rng.shuffle(edit mixed)
   mixed

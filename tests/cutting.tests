@@ -2,8 +2,9 @@
 
 import faces { Segment, assemble, assemble_strokes }
 import random
-import ./checks { expect_like_model, expect_traced_like_model, layout, reversed, steps_of }
-import ./inputs { GridSegment, floor_plan, scribble, segment, segments_of }
+import ./answers { layout, steps_of }
+import ./checks { expect_like_model, expect_traced_like_model }
+import ./inputs { GridSegment, floor_plan, jumbled, scribble, segment, segments_of }
 import ./stroke_model { Model }
 
 test "crowded strokes have the lines and the faces of the models" (crowd: List<GridSegment>) {
@@ -55,9 +56,7 @@ test "each stroke is an unbroken chain that stays within half a unit" (seed: u64
 test "shuffling and flipping strokes moves no line, and changes no face" (seed: u64, count: u8) {
   strokes = scribble(seed, count / 4)
   var rng = random.new(seed)
-  var mixed = strokes.map(stroke => if rng.below(2) == 0 { stroke } else { reversed(stroke) })
-  rng.shuffle(edit mixed)
-
+  mixed = jumbled(strokes, edit rng)
   (first, second) = (assemble_strokes(strokes), assemble_strokes(mixed))
   expect layout(first, strokes) == layout(second, strokes)
   expect first.drawing.faces().map(face => (face.id, face.area))

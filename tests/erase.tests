@@ -1,6 +1,7 @@
 import faces { Merge, Segment, Sides, UnknownLine, assemble, outside }
 import random
-import ./checks { area_text, expect_like_model, face_of }
+import ./answers { area_text, face_of }
+import ./checks { expect_like_model }
 import ./inputs { GridSegment, box, floor_plan, polygon, segment, segments_of }
 import ./model
 

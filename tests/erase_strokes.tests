@@ -2,9 +2,11 @@ import faces {
   ErasedLine, Merge, Segment, UnknownLine, UnknownStroke, assemble, assemble_strokes, outside,
 }
 import random
-import ./checks { area_text, expect_traced_like_model, merged, reversed, steps_of, traced }
+import ./answers { area_text, merged, steps_of, traced }
+import ./checks { expect_traced_like_model }
 import ./inputs {
-  GridSegment, compass_box, four_rooms, odd_labels, scribble, segment, segments_of, two_parcels,
+  GridSegment, compass_box, four_rooms, odd_labels, reversed, scribble, segment, segments_of,
+  two_parcels,
 }
 import ./stroke_model { Model }
 

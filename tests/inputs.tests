@@ -3,9 +3,28 @@
 import random
 import ./model
 import /src/geometry { Point, Segment }
+import /src/rounding { Span }
 
 pub fn segment(label: Str, from: (Int, Int), to: (Int, Int)) -> Segment {
   Segment { label, from: Point { x: from.0, y: from.1 }, to: Point { x: to.0, y: to.1 } }
+}
+
+pub fn span(from: (Int, Int), to: (Int, Int)) -> Span {
+  Span { from: Point { x: from.0, y: from.1 }, to: Point { x: to.0, y: to.1 } }
+}
+
+// Leaves out the strokes with no length.
+pub fn spans_of(strokes: [Segment]) -> List<Span> {
+  strokes.filter_map(stroke => Span.between(stroke.from, stroke.to))
+}
+
+pub fn reversed(line: Segment) -> Segment { Segment { ..line, from: line.to, to: line.from } }
+
+// The same segments in a random order, with about half of them reversed.
+pub fn jumbled(segments: [Segment], edit rng: random.Rng) -> List<Segment> {
+  var mixed = segments.map(line => if rng.below(2) == 0 { line } else { reversed(line) })
+  rng.shuffle(edit mixed)
+  mixed
 }
 
 // The grid is small, so that segments often share ends, line up and stand upright.

@@ -1,7 +1,7 @@
 import faces { Face, Neighbor, Point, Segment, assemble, outside }
 import random
-import ./checks { face_of, reversed }
-import ./inputs { box, floor_plan, polygon, segment }
+import ./answers { face_of }
+import ./inputs { box, floor_plan, jumbled, polygon, segment }
 
 test "a room reports its outline, holes, neighbors and loose lines" {
   tie = segment("tie", (0, 0), (2, 2))
@@ -77,9 +77,8 @@ fn faces_with_sorted_labels(segments: [Segment]) -> List<Face> {
 test "the order and the direction of the lines change no face, nor its id" (seed: u64) {
   segments = floor_plan(seed)
   var rng = random.new(seed)
-  var jumbled = segments.map(line => if rng.below(2) == 0 { reversed(line) } else { line })
-  rng.shuffle(edit jumbled)
-  expect faces_with_sorted_labels(jumbled) == faces_with_sorted_labels(segments)
+  mixed = jumbled(segments, edit rng)
+  expect faces_with_sorted_labels(mixed) == faces_with_sorted_labels(segments)
 }
 
 fn enlarged(point: Point) -> Point { Point { x: point.x * (1 << 57), y: point.y * (1 << 57) } }

@@ -1,19 +1,11 @@
 import big
-import faces { Area, Drawing, ErasedLine, FaceId, Segment, assemble, assemble_strokes, outside }
-import ./checks { area_text, merged, reversed, steps_of }
-import ./inputs { box, compass_box, segment }
+import faces { Area, Segment, assemble, assemble_strokes, outside }
+import ./answers { area_text, areas, loose, merged, steps_of }
+import ./inputs { box, compass_box, reversed, segment }
 
 fn halves(count: u64) -> Area { Area { doubled: big.Nat.from_u64(count) } }
 
 fn whole(count: u64) -> Area { halves(2 * count) }
-
-fn loose(labels: [Str], face: FaceId) -> List<ErasedLine> {
-  labels.map(label => ErasedLine { label, outcome: :loose(face) })
-}
-
-fn areas(drawing: Drawing) -> List<(FaceId, Text)> {
-  drawing.faces().filter_map(face => (face.id, (try face.area).text()))
-}
 
 test "a drawing with no bounded faces has no slivers" {
   var drawing = assemble(box("w", 0, 0, 1, 1)[..each(0..4)].list())

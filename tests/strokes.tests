@@ -1,11 +1,7 @@
-import faces { Point, RepeatedStroke, Segment, Sides, Sketch, assemble, assemble_strokes, outside }
+import faces { Point, RepeatedStroke, Segment, Sides, assemble, assemble_strokes, outside }
 import random
-import ./checks { area_text, face_of, reversed, steps_of, traced }
-import ./inputs { compass_box, four_rooms, odd_labels, segment, two_parcels }
-
-fn areas(sketch: Sketch) -> List<Text> {
-  sketch.drawing.faces().filter_map(face => face.area?.text())
-}
+import ./answers { area_text, areas, face_of, steps_of, traced }
+import ./inputs { compass_box, four_rooms, jumbled, odd_labels, segment, two_parcels }
 
 test "no strokes leave only the outside" {
   sketch = assemble_strokes([])
@@ -18,14 +14,14 @@ test "a floor plan is cut where its walls make a T" {
   drawing = sketch.drawing
   expect (drawing.segment_count(), drawing.junction_count, drawing.piece_count) == (13, 10, 1)
   expect drawing.loose_lines().is_empty() and sketch.bent_strokes().is_empty()
-  expect areas(sketch) == ["32", "20", "28", "16"]
+  expect areas(sketch.drawing) == [(1, "32"), (2, "20"), (3, "28"), (4, "16")]
   expect steps_of(sketch, "hall") == [("hall#1", 2, 1), ("hall#2", 3, 1), ("hall#3", 3, 4)]
   expect assemble(four_rooms()) fails :clash(_)
 }
 
 test "parcels that are drawn whole share one line" {
   sketch = assemble_strokes(two_parcels())
-  expect sketch.drawing.segment_count() == 9 and areas(sketch) == ["25", "24"]
+  expect sketch.drawing.segment_count() == 9 and areas(sketch.drawing) == [(1, "25"), (2, "24")]
   expect sketch.line("ae#2") == traced((5, 2), (5, 5), ["ae", "bw"])
   expect steps_of(sketch, "ae") == [("ae#1", 1, 0), ("ae#2", 1, 2)]
   expect steps_of(sketch, "bw") == [("bw#1", 2, 0), ("ae#2", 2, 1)]
@@ -45,7 +41,8 @@ test "a slanted road is bent to meet the lot lines that nearly end on it" {
 
   expect sketch.line("road#2") == traced((30, 43), (70, 48), ["road"])
   expect sketch.bent_strokes() == ["road"]
-  expect sketch.drawing.segment_count() == 12 and areas(sketch) == ["1245", "1820", "1485"]
+  expect sketch.drawing.segment_count() == 12
+    and areas(sketch.drawing) == [(1, "1245"), (2, "1820"), (3, "1485")]
   expect sketch.drawing.loose_lines() == ["r#1"]
   expect sketch.drawing.sides("r#1") == Sides { left: 2, right: 2 }
 }
@@ -59,7 +56,7 @@ test "a wall that overshoots closes its room, and leaves a loose stub" {
     segment("lot", (50, 0), (50, 47)),
   ])
 
-  expect sketch.drawing.segment_count() == 8 and areas(sketch) == ["2150", "2425"]
+  expect sketch.drawing.segment_count() == 8 and areas(sketch.drawing) == [(1, "2150"), (2, "2425")]
   expect sketch.drawing.loose_lines() == ["lot#2"]
   expect sketch.line("lot#2") == traced((50, 46), (50, 47), ["lot"])
   expect sketch.drawing.sides("lot#2") == Sides { left: outside, right: outside }
@@ -153,9 +150,7 @@ test "a step along an earlier stroke still takes a number" {
 test "a wall's many cuts are in order, however the strokes were drawn" (seed: u64) {
   var strokes = compass_box("r", 0, 0, 100, 10), rng = random.new(seed)
   for x in 2..100 by 2 { strokes.push(segment("tick {x}", (x, -1), (x, 1))) }
-  rng.shuffle(edit strokes)
-  sketch =
-    assemble_strokes(strokes.map(each => if rng.below(2) == 0 { each } else { reversed(each) }))
+  sketch = assemble_strokes(jumbled(strokes, edit rng))
 
   expect sketch.drawing.segment_count() == 151 and sketch.drawing.loose_lines().size == 98
   expect area_text(sketch.drawing, 1) == "1000"
