@@ -8,7 +8,8 @@
 
 pub module
 
-part sketch, slivers, src/drawing_laws, src/sketch_laws, src/sliver_laws
+part sketch, slivers, terms
+part src/drawing_laws, src/sketch_laws, src/sliver_laws
 
 import ./src/area
 import ./src/counts
@@ -219,9 +220,6 @@ fn index_labels(segments: [Segment]) -> Map<Text, Int> fails Flaw {
   line_by_label
 }
 
-// The lines that haven't been erased, for claims.
-pub spec fn Drawing.lines(self) -> [Segment] { remaining(@segments, @line_by_label) }
-
 pub fn Drawing.segment_count(self) -> Int { @line_by_label.size }
 
 pub fn Drawing.bounded_face_count(self) -> Int {
@@ -254,9 +252,6 @@ pub fn Drawing.loose_lines(self) -> List<Text> {
     if (try @sides(segment.label)).is_loose() { segment.label } else { none }
   })
 }
-
-// What `area` returns, as a number for claims.
-pub spec fn Drawing.doubled_area(self, face: FaceId) -> Int { @regions.doubled_area(face) }
 
 // A face's area, without its holes. Returns none for the outside, and for a face that isn't there.
 pub fn Drawing.area(self, face: FaceId) -> Area? {
@@ -378,12 +373,6 @@ fn Drawing.borders(self, id: FaceId, sides: [Int]) -> (Map<FaceId, List<Text>>, 
   (shared, loose_lines)
 }
 
-// The face across a line from the given one, or none if the line doesn't border that.
-pub spec fn Drawing.beyond(self, face: FaceId, label: Str) -> FaceId? {
-  sides = try @sides(label)
-  if sides.left == face { sides.right } else if sides.right == face { sides.left } else { none }
-}
-
 // Removes a line, and merges the faces on its two sides. The merged face is the outside if either
 // was, and otherwise has the id of the larger one, or the lower id in a tie. No other id changes.
 pub fn Drawing.erase(edit self, label: Str) -> Erased fails UnknownLine {
@@ -476,101 +465,4 @@ pub fn Drawing.erase(edit self, label: Str) -> Erased fails UnknownLine {
     absorbed,
   )
   :merged(Merge { kept, absorbed })
-}
-
-// The claims of `assemble` are written in these terms.
-
-// Whether each segment has some length, and a label of its own.
-pub spec fn are_well_formed(segments: [Segment]) -> Bool {
-  every j, later in segments {
-    later.from != later.to and every i in 0..j { segments[i].label != later.label }
-  }
-}
-
-pub spec fn Flaw.is_true_of(self, segments: [Segment]) -> Bool {
-  match self {
-    :repeated_label(label) => any j, later in segments {
-      later.label == label and any i in 0..j { segments[i].label == label }
-    }
-    :no_length(label) => any segment in segments {
-      segment.label == label and segment.from == segment.to
-    }
-    :clash(named) => are_well_formed(segments) and any j, later in segments {
-      later.label == named.second and any i in 0..j {
-        segments[i].label == named.first and segments[i].clashes_with(later, named.kind)
-      }
-    }
-  }
-}
-
-// Whether the face under the lowest line that leaves a corner is the face over the highest line
-// that passes under the corner, or the outside if none does.
-pub spec fn Drawing.is_nested_at(self, lines: [Segment], corner: Point) -> Bool {
-  opaque
-
-  any lowest in lines {
-    lowest.lesser_end() == corner
-      and (every line in lines {
-        if line.lesser_end() == corner { not line.is_under(lowest) }
-      })
-      and if every line in lines { not line.passes_under(corner) } {
-        @face_under(lowest) == outside
-      } else {
-        any highest in lines {
-          highest.passes_under(corner)
-            and (every line in lines {
-              if line.passes_under(corner) { line == highest or line.is_under(highest) }
-            })
-            and @face_under(lowest) == @face_over(highest)
-        }
-      }
-  }
-}
-
-// A line's term in the shoelace formula for a face. It counts forward if the face is on its left,
-// and backward if it's on its right.
-pub spec fn Drawing.swept_by(self, line: Segment, face: FaceId) -> Int {
-  sides = @sides(line.label) else return 0
-  swept = geometry.signed_area(Point { x: 0, y: 0 }, line.from, line.to)
-  (if sides.left == face { swept } else { 0 }) - (if sides.right == face { swept } else { 0 })
-}
-
-pub spec fn Drawing.face_over(self, line: Segment) -> FaceId? {
-  sides = try @sides(line.label)
-  if line.from < line.to { sides.left } else { sides.right }
-}
-
-pub spec fn Drawing.face_under(self, line: Segment) -> FaceId? {
-  sides = try @sides(line.label)
-  if line.from < line.to { sides.right } else { sides.left }
-}
-
-// The claims of `erase` are written in these terms.
-
-// Whether this is the right outcome for a line with those sides.
-pub spec fn Erased.fits(self, sides: Sides) -> Bool {
-  match self {
-    :loose(face) => sides.left == face and sides.right == face
-    :merged(Merge { kept, absorbed }) => kept != absorbed
-      and absorbed != outside
-      and (sides == Sides { left: kept, right: absorbed }
-        or sides == Sides { left: absorbed, right: kept })
-  }
-}
-
-pub spec fn Erased.face_after(self, face: FaceId) -> FaceId {
-  if self is :merged(merge) and face == merge.absorbed { merge.kept } else { face }
-}
-
-pub spec fn Erased.sides_after(self, before: Sides?) -> Sides? {
-  sides = try before
-  Sides { left: @face_after(sides.left), right: @face_after(sides.right) }
-}
-
-pub spec fn Erased.area_gained(self, before: Drawing, face: FaceId) -> Int {
-  if self is :merged(merge) and face == merge.kept {
-    before.doubled_area(merge.absorbed)
-  } else {
-    0
-  }
 }

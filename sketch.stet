@@ -347,49 +347,3 @@ pub fn Sketch.clear_slivers(edit self, limit: Area) -> List<ErasedLine> {
 
   erased
 }
-
-// The claims above are written in these terms.
-
-pub spec fn is_repeated(label: Str, strokes: [Segment]) -> Bool {
-  any j, later in strokes {
-    later.label == label and any i in 0..j { strokes[i].label == label }
-  }
-}
-
-pub spec fn Sketch.has_stroke(self, label: Str) -> Bool { @stroke_by_label.has(label) }
-
-// A stroke's remaining lines, from its start to its end, each turned to point along it.
-pub spec fn Sketch.course(self, label: Str) -> [Segment] {
-  number = @stroke_by_label.get(label) else return []
-  course_of(@strokes[number].sides, @drawing.segments, @drawing.line_by_label)
-}
-
-pub spec fn Sketch.runs_along(self, stroke: Str, line: Str) -> Bool {
-  any each in @course(stroke) { each.label == line }
-}
-
-pub spec fn Sketch.runs_alone(self, stroke: Str, line: Str) -> Bool {
-  @runs_along(stroke, line)
-    and every other: Text { other == stroke or not @runs_along(other, line) }
-}
-
-// Whether the line is one of the drawing's, perhaps turned round, and the step has the faces beside
-// it as it now points.
-pub spec fn Step.is_along(self, line: Segment, drawing: Drawing) -> Bool {
-  @line == line.label and any drawn in drawing.lines() {
-    (drawn == line and drawing.sides(@line) == @sides)
-      or (drawn == Segment { ..line, from: line.to, to: line.from }
-        and drawing.sides(@line) == Sides { left: @sides.right, right: @sides.left })
-  }
-}
-
-// Whether the lines lead without a break from the stroke's start to its end, and some point of the
-// stroke rounds to each junction on the way. A stroke with no length has no lines.
-pub spec fn is_chain_of(lines: [Segment], stroke: Segment) -> Bool {
-  if stroke.from == stroke.to { return lines.size == 0 }
-  lines.size > 0
-    and lines[0].from == stroke.from
-    and lines[lines.size - 1].to == stroke.to
-    and (every at in 1..lines.size { lines[at - 1].to == lines[at].from })
-    and every line in lines { rounding.rounds_to(stroke.from, stroke.to, line.to) }
-}

@@ -196,78 +196,3 @@ fn Drawing.lines_between(self, face: FaceId, other: FaceId) -> List<Int> {
 }
 
 fn Drawing.face_beyond(self, side: Side) -> FaceId { @regions.face_of[opposite(side)] }
-
-// The claims of `clear_slivers` are written in these terms.
-
-pub spec fn Drawing.is_sliver(self, face: FaceId, limit: Area) -> Bool {
-  face != outside and @has_face(face) and @doubled_area(face) < limit.doubled.value()
-}
-
-pub spec fn Drawing.has_sliver(self, limit: Area) -> Bool {
-  any face: FaceId { @is_sliver(face, limit) }
-}
-
-// Whether each face that wasn't a sliver still has its id, and is no smaller. Then no two of those
-// have ended up as one.
-pub spec fn Drawing.spares_others(self, before: Drawing, limit: Area) -> Bool {
-  every face: FaceId {
-    if face != outside and before.has_face(face) and not before.is_sliver(face, limit) {
-      @has_face(face) and @doubled_area(face) >= before.doubled_area(face)
-    }
-  }
-}
-
-// Whether this is what those erasures leave of an earlier drawing. Just the listed lines are gone,
-// and the others are where they were, between the faces that theirs have become. A bounded face has
-// the area of all those that became it.
-pub spec fn Drawing.is_left_by(self, before: Drawing, erased: [ErasedLine]) -> Bool {
-  opaque
-
-  @lines() == before.lines().filter(line => not has_label(erased, line.label))
-    and (every line in erased { before.sides(line.label) is not none })
-    and (every label: Text {
-      @sides(label)
-        == if before.sides(label) is some(sides) and not has_label(erased, label) {
-          some(Sides { left: fate(erased, sides.left), right: fate(erased, sides.right) })
-        } else {
-          none
-        }
-    })
-    and (every face: FaceId {
-      face == outside or @doubled_area(face) == before.area_ending_in(face, erased)
-    })
-    and every face: FaceId {
-      @has_face(face) == (before.has_face(face) and fate(erased, face) == face)
-        and (not before.has_face(face) or @has_face(fate(erased, face)))
-    }
-}
-
-// Twice the area of all the bounded faces.
-pub spec fn Drawing.total_area(self) -> Int {
-  @regions.by_face.keys().sum(face => @bounded_area(face))
-}
-
-// Twice the area of the bounded faces that those erasures make part of the given face.
-pub spec fn Drawing.area_ending_in(self, face: FaceId, erased: [ErasedLine]) -> Int {
-  @area_among(@regions.by_face.keys(), face, erased)
-}
-
-spec fn Drawing.area_among(self, ids: [FaceId], face: FaceId, erased: [ErasedLine]) -> Int {
-  ids.sum(id => if fate(erased, id) == face { @bounded_area(id) } else { 0 })
-}
-
-spec fn Drawing.bounded_area(self, face: FaceId) -> Int {
-  if face == outside { 0 } else { @doubled_area(face) }
-}
-
-pub spec fn has_label(erased: [ErasedLine], label: Str) -> Bool {
-  any line in erased { line.label == label }
-}
-
-// The face that a face has become, after those erasures.
-pub spec fn fate(erased: [ErasedLine], face: FaceId) -> FaceId {
-  claim result == face or Int.min_value() <= result <= Int.max_value()
-
-  last = erased.last() else return face
-  last.outcome.face_after(fate(erased[..erased.size - 1], face))
-}
