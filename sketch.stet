@@ -40,9 +40,6 @@ RepeatedStroke is Shown {
   fn text(self) -> Text { "more than one stroke is labeled \"{@label}\"" }
 }
 
-// A line that was erased with its stroke or to clear a sliver, and what that did.
-pub data ErasedLine { label: Text, outcome: Erased }
-
 pub data UnknownStroke { label: Text }
 
 UnknownStroke is Shown {
