@@ -150,7 +150,7 @@ fn Drawing.borders(self, id: FaceId, sides: [Int]) -> (Map<FaceId, List<Text>>, 
     invariant every label in loose_lines { @beyond(id, label) == id }
 
     invariant every i in 0..at {
-      (label, other) = (@segments[sides[i] / 2].label, @regions.face_of[opposite(sides[i])])
+      (label, other) = (@segments[sides[i] / 2].label, @regions.face_beyond(sides[i]))
       if other == id {
         sides[i] % 2 == 1 or loose_lines.has(label)
       } else {
@@ -158,7 +158,7 @@ fn Drawing.borders(self, id: FaceId, sides: [Int]) -> (Map<FaceId, List<Text>>, 
       }
     }
 
-    (line, beyond) = (line_of(side), @regions.face_of[opposite(side)])
+    (line, beyond) = (line_of(side), @regions.face_beyond(side))
     prove @beyond(id, @segments[line].label) == beyond
     if beyond != id {
       shared.get_or_insert(beyond, []).push(@segments[line].label)

@@ -176,7 +176,7 @@ fn Drawing.step_along(self, side: Side) -> Step {
 
   Step {
     line: @segments[line_of(side)].label,
-    sides: Sides { left: @regions.face_of[side], right: @regions.face_of[opposite(side)] },
+    sides: Sides { left: @regions.face_of[side], right: @regions.face_beyond(side) },
   }
 }
 

@@ -137,7 +137,7 @@ fn Drawing.across_longest_line(self, face: FaceId) -> FaceId {
     @is_longest_of(face, line) and @beyond(face, @segments[line].label) == result
   }
 
-  borders = @regions.by_face[face].sides.keys().filter(side => @face_beyond(side) != face)
+  borders = @regions.by_face[face].sides.keys().filter(side => @regions.face_beyond(side) != face)
   longest = borders.min_by(side => rank(@segments[line_of(side)]))
     else panic("a bounded face has an outline")
   proof side_is_beside(self, face, longest)
@@ -154,7 +154,7 @@ fn Drawing.across_longest_line(self, face: FaceId) -> FaceId {
   }
 
   prove @is_longest_of(face, longest / 2)
-  @face_beyond(longest)
+  @regions.face_beyond(longest)
 }
 
 // Orders lines from the longest to the shortest, and then by their ends. No two lines of a drawing
@@ -175,7 +175,7 @@ fn Drawing.lines_between(self, face: FaceId, other: FaceId) -> List<Int> {
   claim every at in 1..result.size { result[at - 1] < result[at] }
 
   sides = @regions.by_face[face].sides
-  shared = sides.keys().filter(side => @face_beyond(side) == other).sorted()
+  shared = sides.keys().filter(side => @regions.face_beyond(side) == other).sorted()
   prove every at in 1..shared.size { shared[at - 1] < shared[at] }
   prove every side in shared {
     0 <= side < 2 * @segments.size
@@ -194,5 +194,3 @@ fn Drawing.lines_between(self, face: FaceId, other: FaceId) -> List<Int> {
 
   shared.map(line_of)
 }
-
-fn Drawing.face_beyond(self, side: Side) -> FaceId { @regions.face_of[opposite(side)] }

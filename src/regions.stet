@@ -2,7 +2,7 @@
 
 import big
 import ./geometry { cross }
-import ./junctions { Side, Spoke }
+import ./junctions { Side, Spoke, opposite }
 import ./nesting { FaceId, Nesting, outside }
 
 // The doubled area is the shoelace sum over the sides. Holes run clockwise, so they take their own
@@ -79,6 +79,9 @@ pub fn Regions.new(spokes: [Spoke], nesting: Nesting) -> Regions {
 
   Regions { face_of: nesting.face_of, by_face }
 }
+
+// The face across the line from a side.
+pub fn Regions.face_beyond(self, side: Side) -> FaceId { @face_of[opposite(side)] }
 
 // Which of two faces keeps its id when they merge: the outside, or else the larger, or else the
 // lower id. A side that changes face thus at least doubles its area, or reaches the outside for
