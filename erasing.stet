@@ -74,40 +74,23 @@ pub fn Drawing.erase(edit self, label: Str) -> Erased fails UnknownLine {
   ends_left += Int(@links.detach(right))
   proof erasing_keeps_links(@segments, line, lines, rest, old @links, @links)
 
-  if sides.is_loose() {
+  outcome: Erased = if sides.is_loose() {
     // Nothing else joins a loose line's ends, so each end that has other lines is now a piece.
     @junction_count -= 2 - ends_left
     @piece_count += ends_left - 1
-    proof erasing_keeps_plan(
-      old self,
-      @line_by_label,
-      halfway,
-      @links,
-      @regions,
-      line,
-      sides.left,
-      sides.left,
-    )
-    return :loose(sides.left)
+    :loose(sides.left)
+  } else {
+    if ends_left < 2 {
+      panic("a line between two faces has other lines at both ends")
+    }
+
+    kept = @regions.survivor(sides.left, sides.right)
+    absorbed = if kept == sides.left { sides.right } else { sides.left }
+    @regions.merge(kept, absorbed)
+    @depths = proof_only(euler.merged_depths(@depths, kept, absorbed))
+    :merged(Merge { kept, absorbed })
   }
 
-  if ends_left < 2 {
-    panic("a line between two faces has other lines at both ends")
-  }
-
-  kept = @regions.survivor(sides.left, sides.right)
-  absorbed = if kept == sides.left { sides.right } else { sides.left }
-  @regions.merge(kept, absorbed)
-  @depths = proof_only(euler.merged_depths(@depths, kept, absorbed))
-  proof erasing_keeps_plan(
-    old self,
-    @line_by_label,
-    halfway,
-    @links,
-    @regions,
-    line,
-    kept,
-    absorbed,
-  )
-  :merged(Merge { kept, absorbed })
+  proof erasing_keeps_plan(old self, @line_by_label, halfway, @links, @regions, line, outcome)
+  outcome
 }

@@ -61,6 +61,14 @@ proof fn every_piece_is_counted(segments: [Segment], spokes: [Spoke], fans: [[Sp
   pigeonhole(corners, point => some(point), starting)
 }
 
+// A loose line is taken to merge its face with itself, so that one lemma covers both outcomes.
+spec fn Erased.as_merge(self) -> Merge {
+  match self {
+    :merged(merge) => merge
+    :loose(face) => Merge { kept: face, absorbed: face }
+  }
+}
+
 proof fn erasing_keeps_plan(
   before: Drawing,
   line_by_label: Map<Text, Int>,
@@ -68,9 +76,9 @@ proof fn erasing_keeps_plan(
   links: Links,
   regions: Regions,
   line: Int,
-  kept: FaceId,
-  absorbed: FaceId,
+  outcome: Erased,
 ) {
+  spec (kept, absorbed) = (outcome.as_merge().kept, outcome.as_merge().absorbed)
   spec was =
     plan_of(before.segments, before.line_by_label, before.links, before.regions, before.depths)
   spec now = plan_of(
