@@ -233,7 +233,7 @@ pub fn Sketch.erase(edit self, label: Str) -> Erased fails UnknownLine {
   prove every stroke: Text {
     @course(stroke) == (old self).course(stroke).filter(line => line.label != label)
   } by {
-    course_loses_line(old self, self, stroke, label)
+    course_loses_lines(old self, self, stroke, name => name == label)
   }
 
   outcome
@@ -293,7 +293,10 @@ pub fn Sketch.erase_stroke(edit self, label: Str) -> List<ErasedLine> fails Unkn
   }
 
   prove every other: Text { other == label or @course(other) == (old self).course(other) } by {
-    if other != label { course_is_kept(old self, self, other) }
+    if other != label {
+      course_loses_lines(old self, self, other, _ => false)
+      prove (old self).course(other).filter(_ => true) == (old self).course(other)
+    }
   }
 
   prove every name: Text {
@@ -336,10 +339,19 @@ pub fn Sketch.clear_slivers(edit self, limit: Area) -> List<ErasedLine> {
   }
 
   erased = @drawing.clear_slivers(limit)
+
+  // This step keeps the search short.
+  prove every name: Text {
+    @drawing.line_by_label.has(name)
+      == ((old @drawing.line_by_label).has(name) and not has_label(erased, name))
+  } by {
+    prove @drawing.line_by_label.has(name) == (@drawing.sides(name) is not none)
+  }
+
   prove every stroke: Text {
     @course(stroke) == (old self).course(stroke).filter(line => not has_label(erased, line.label))
   } by {
-    course_loses_lines(old self, self, stroke, erased)
+    course_loses_lines(old self, self, stroke, name => has_label(erased, name))
   }
 
   erased

@@ -96,37 +96,44 @@ proof fn course_is_chain(sketch: Sketch, number: Int, stroke: Segment, pins: [Po
     == sketch.strokes[number].sides.map(side => turned(side, sketch.drawing.segments))
 }
 
-proof fn course_loses_line(before: Sketch, after: Sketch, stroke: Str, label: Str) {
+// A stroke's course loses just the lines that were erased, whichever call erased them. `is_gone`
+// needn't be right about a line that no remaining stroke runs along.
+proof fn course_loses_lines(before: Sketch, after: Sketch, stroke: Str, is_gone: fn(Str) -> Bool) {
+  spec (was, now) = (before.drawing.line_by_label, after.drawing.line_by_label)
+
   require identical(after.strokes, before.strokes),
-    identical(after.stroke_by_label, before.stroke_by_label)
+    after.stroke_by_label.get(stroke) == before.stroke_by_label.get(stroke)
   require identical(after.drawing.segments, before.drawing.segments)
-  require every name: Text {
-    after.drawing.line_by_label.has(name)
-      == (before.drawing.line_by_label.has(name) and name != label)
+  require every line, segment in before.drawing.segments {
+    now.has(segment.label) == (was.has(segment.label) and not is_gone(segment.label))
+      or is_unused(line, after.strokes, after.stroke_by_label)
   }
 
-  claim after.course(stroke) == before.course(stroke).filter(line => line.label != label)
+  claim after.course(stroke) == before.course(stroke).filter(line => not is_gone(line.label))
 
   if before.stroke_by_label.get(stroke) is some(number) {
-    (was, now) = (before.drawing.line_by_label, after.drawing.line_by_label)
-    without_line(before.strokes[number].sides, before.drawing.segments, was, now, label)
+    without_lines(before.strokes[number].sides, before.drawing.segments, was, now, is_gone)
   }
 }
 
-proof fn without_line(
+proof fn without_lines(
   sides: [Side],
   lines: [Segment],
   was: Map<Text, Int>,
   now: Map<Text, Int>,
-  label: Str,
+  is_gone: fn(Str) -> Bool,
 ) {
   require every side in sides { 0 <= side < 2 * lines.size }
-  require every name: Text { now.has(name) == (was.has(name) and name != label) }
+  require every side in sides {
+    label = lines[side / 2].label
+    now.has(label) == (was.has(label) and not is_gone(label))
+  }
+
   claim course_of(sides, lines, now)
-    == course_of(sides, lines, was).filter(line => line.label != label)
+    == course_of(sides, lines, was).filter(line => not is_gone(line.label))
 
   if sides.size > 0 {
-    without_line(sides[..sides.size - 1], lines, was, now, label)
+    without_lines(sides[..sides.size - 1], lines, was, now, is_gone)
     last_side(sides, lines, was)
   }
 }
@@ -138,34 +145,6 @@ proof fn last_side(sides: [Side], lines: [Segment], line_by_label: Map<Text, Int
   claim course_of(sides, lines, line_by_label)
     == course_of(sides[..sides.size - 1], lines, line_by_label)
       + if line_by_label.has(last.label) { [last] } else { [] }
-}
-
-proof fn course_is_kept(before: Sketch, after: Sketch, stroke: Str) {
-  require identical(after.strokes, before.strokes),
-    after.stroke_by_label.get(stroke) == before.stroke_by_label.get(stroke)
-  require identical(after.drawing.segments, before.drawing.segments)
-  require every line, segment in before.drawing.segments {
-    after.drawing.line_by_label.has(segment.label)
-        == before.drawing.line_by_label.has(segment.label)
-      or is_unused(line, after.strokes, after.stroke_by_label)
-  }
-
-  claim after.course(stroke) == before.course(stroke)
-
-  if before.stroke_by_label.get(stroke) is some(number) {
-    (was, now) = (before.drawing.line_by_label, after.drawing.line_by_label)
-    same_lines(before.strokes[number].sides, before.drawing.segments, was, now)
-  }
-}
-
-proof fn same_lines(sides: [Side], lines: [Segment], was: Map<Text, Int>, now: Map<Text, Int>) {
-  require every side in sides {
-    0 <= side < 2 * lines.size and now.has(lines[side / 2].label) == was.has(lines[side / 2].label)
-  }
-
-  claim course_of(sides, lines, now) == course_of(sides, lines, was)
-
-  if sides.size > 0 { same_lines(sides[..sides.size - 1], lines, was, now) }
 }
 
 // `others` is what remains of the sketch's strokes once the one with that label has gone.

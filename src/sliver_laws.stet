@@ -217,44 +217,3 @@ proof fn each_ends_once(before: Drawing, ids: [FaceId], ends: [FaceId], erased: 
     }
   }
 }
-
-proof fn course_loses_lines(before: Sketch, after: Sketch, stroke: Str, erased: [ErasedLine]) {
-  require identical(after.strokes, before.strokes),
-    identical(after.stroke_by_label, before.stroke_by_label)
-  require identical(after.drawing.segments, before.drawing.segments)
-  require after.drawing.is_left_by(before.drawing, erased)
-  claim after.course(stroke)
-    == before.course(stroke).filter(line => not has_label(erased, line.label))
-
-  if before.stroke_by_label.get(stroke) is some(number) {
-    (was, now) = (before.drawing.line_by_label, after.drawing.line_by_label)
-    prove every name: Text {
-      now.has(name) == (was.has(name) and not has_label(erased, name))
-    } by {
-      prove now.has(name) == (after.drawing.sides(name) is not none)
-    }
-
-    without_lines(before.strokes[number].sides, before.drawing.segments, was, now, erased)
-  }
-}
-
-proof fn without_lines(
-  sides: [Side],
-  lines: [Segment],
-  was: Map<Text, Int>,
-  now: Map<Text, Int>,
-  erased: [ErasedLine],
-) {
-  require every side in sides { 0 <= side < 2 * lines.size }
-  require every name: Text {
-    now.has(name) == (was.has(name) and not has_label(erased, name))
-  }
-
-  claim course_of(sides, lines, now)
-    == course_of(sides, lines, was).filter(line => not has_label(erased, line.label))
-
-  if sides.size > 0 {
-    without_lines(sides[..sides.size - 1], lines, was, now, erased)
-    last_side(sides, lines, was)
-  }
-}
