@@ -160,6 +160,8 @@ fn Drawing.across_longest_line(self, face: FaceId) -> FaceId {
 // Orders lines from the longest to the shortest, and then by their ends. No two lines of a drawing
 // have the same ends, so the order of the input never decides.
 fn rank(line: Segment) -> (i128, i128, Point, Point) {
+  // The least rank wins, so the length is negated. Its square is `4 * fours + rest`, so both halves
+  // have to be, or the shorter of two lines with the same `fours` would come first.
   (fours, rest) = geometry.length_key(line)
   (-fours, -rest, min(line.from, line.to), max(line.from, line.to))
 }

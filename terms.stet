@@ -228,6 +228,8 @@ pub spec fn has_label(erased: [ErasedLine], label: Str) -> Bool {
 
 // The face that a face has become, after those erasures.
 pub spec fn fate(erased: [ErasedLine], face: FaceId) -> FaceId {
+  // Numbers in proof code have no limit, so without this the result couldn't be put in a `Sides`
+  // or given to `has_face`. It's either the face that was given, or an id from a `Merge`.
   claim result == face or Int.min_value() <= result <= Int.max_value()
 
   last = erased.last() else return face

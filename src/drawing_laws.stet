@@ -28,7 +28,7 @@ spec fn first_depths(bounded_count: Size) -> [Int] { range_list(0, bounded_count
 
 proof fn first_plan_is_sound(plan: Plan, bounded_count: Size) {
   require are_well_formed(plan.segments),
-    plan.segments.size <= 1 << 56,
+    plan.segments.size <= junctions.max_lines,
     are_linked(plan.lines, plan.segments, plan.links)
   require plan.lines == plan.segments,
     plan.face_of.size == 2 * plan.segments.size,

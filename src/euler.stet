@@ -4,7 +4,7 @@
 
 import ./counts { are_connected, join_count, least_connected }
 import ./geometry { Point, Segment }
-import ./junctions { Side, end_of, opposite, start_of }
+import ./junctions { Side, end_of, max_lines, opposite, start_of }
 import ./links { Links, leads_on }
 import ./nesting { FaceId, outside }
 
@@ -36,7 +36,7 @@ pub spec fn are_linked(lines: [Segment], segments: [Segment], links: Links) -> B
 }
 
 pub spec fn Plan.is_sound(self) -> Bool {
-  @segments.size <= 1 << 56
+  @segments.size <= max_lines
     and @segments.all_distinct(segment => segment)
     and @face_of.size == 2 * @segments.size
     and are_linked(@lines, @segments, @links)

@@ -1,6 +1,11 @@
 // Says what it is for spokes to be complete and in order, and proves that sorting makes them so.
 part of junctions
 
+// This is the largest `Size`, so no real list is longer, and it limits no caller. But a list in
+// proof code can be any length, so a lemma needs this bound to know that a side's number fits in an
+// Int.
+pub const max_lines = 1 << 56
+
 // Where a walk along this side begins.
 pub spec fn start_of(segments: [Segment], side: Side) -> Point {
   segment = segments.get(side / 2) else return Point { x: 0, y: 0 }
@@ -48,7 +53,7 @@ pub spec fn are_spokes_of(spokes: [Spoke], segments: [Segment]) -> Bool {
 }
 
 pub spec fn forward_spoke(segments: [Segment], line: Int) -> Spoke {
-  require 0 <= line < segments.size <= 1 << 56
+  require 0 <= line < segments.size <= max_lines
 
   (from, to) = (segments[line].from, segments[line].to)
   if from < to {
@@ -59,7 +64,7 @@ pub spec fn forward_spoke(segments: [Segment], line: Int) -> Spoke {
 }
 
 pub proof fn has_forward_spoke(spokes: [Spoke], segments: [Segment], line: Int) {
-  require are_spokes_of(spokes, segments), 0 <= line < segments.size <= 1 << 56
+  require are_spokes_of(spokes, segments), 0 <= line < segments.size <= max_lines
 
   spec spoke = forward_spoke(segments, line)
   claim spokes.has(spoke) and spoke.from < spoke.to
@@ -177,7 +182,7 @@ pub proof fn sum_by_lines(
   of_spoke: fn(Spoke) -> Int,
   of_line: fn(Segment) -> Int,
 ) {
-  require are_spokes_of(spokes, segments), segments.size <= 1 << 56
+  require are_spokes_of(spokes, segments), segments.size <= max_lines
   require every line, segment in segments {
     spoke = Spoke { from: segment.from, to: segment.to, side: 2 * line }
     of_line(segment) == of_spoke(spoke) + of_spoke(spoke.twin())
@@ -202,7 +207,7 @@ proof fn one_more_side(
   of_spoke: fn(Spoke) -> Int,
   side: Side,
 ) {
-  require are_spokes_of(spokes, segments), 0 <= side < spokes.size, segments.size <= 1 << 56
+  require are_spokes_of(spokes, segments), 0 <= side < spokes.size, segments.size <= max_lines
 
   spec added = Spoke { from: start_of(segments, side), to: end_of(segments, side), side }
   claim spokes.sum(spoke => if spoke.side < side + 1 { of_spoke(spoke) } else { 0 })

@@ -314,7 +314,7 @@ pub proof fn clash_is_real(found: Clashing, spokes: [Spoke], segments: [Segment]
 }
 
 pub proof fn all_are_apart(spokes: [Spoke], segments: [Segment]) {
-  require junctions.are_spokes_of(spokes, segments), segments.size <= 1 << 56
+  require junctions.are_spokes_of(spokes, segments), segments.size <= junctions.max_lines
   require every spoke in spokes {
     if spoke.from < spoke.to { is_settled(spoke, spokes) }
   }
