@@ -63,6 +63,35 @@ test "a wall that overshoots closes its room, and leaves a loose stub" {
   expect sketch.bent_strokes() == ["road"]
 }
 
+// Four rooms by four, turned about a corner and rounded. Each inner wall runs `past` its ends.
+fn turned_plan(degrees: Int, past: Int) -> List<Segment> {
+  var strokes = List<Segment>()
+  for at in 0..=4000 by 1000 {
+    (start, end) = if 0 < at < 4000 { (-past, 4000 + past) } else { (0, 4000) }
+    strokes.push(segment("row {at}", turned(start, at, degrees), turned(end, at, degrees)))
+    strokes.push(segment("column {at}", turned(at, start, degrees), turned(at, end, degrees)))
+  }
+
+  strokes
+}
+
+fn turned(x: Int, y: Int, degrees: Int) -> (Int, Int) {
+  (sin, cos) = (F64(degrees).to_radians().sin(), F64(degrees).to_radians().cos())
+  (nearest(F64(x) * cos - F64(y) * sin), nearest(F64(x) * sin + F64(y) * cos))
+}
+
+fn nearest(x: F64) -> Int { x.round().to_int() else panic("the plan is small") }
+
+test "a plan that's turned and rounded can lose a room" {
+  expect assemble_strokes(turned_plan(0, 0)).drawing.bounded_face_count() == 16
+  expect assemble_strokes(turned_plan(1, 0)).drawing.bounded_face_count() == 15
+}
+
+test "inner walls drawn 2 past their ends keep a turned plan's rooms, and leave stubs" {
+  drawing = assemble_strokes(turned_plan(each(1..90), 2)).drawing
+  expect drawing.bounded_face_count() == 16 and drawing.loose_lines().size == 12
+}
+
 test "a long stroke with many pins is bent, and the ticks across it aren't" {
   ticks = List.filled_by(49, at => segment("tick {at + 1}", (20 * at + 20, -5), (20 * at + 20, 5)))
   sketch = assemble_strokes([segment("road", (0, 0), (1000, 1))].list() + ticks)
