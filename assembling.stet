@@ -112,6 +112,7 @@ fn index_labels(segments: [Segment]) -> Map<Text, Int> fails Flaw {
 
   var line_by_label = Map<Text, Int>()
   for line, segment in segments {
+    // The map has just the labels so far, each with its own line.
     invariant every i in 0..line { line_by_label.has(segments[i].label) }
     invariant every label, at in line_by_label { 0 <= at < line and segments[at].label == label }
 

@@ -327,7 +327,7 @@ proof fn erasing_keeps_loops(
     if now.links.has(side) { now.face(onward) == now.face(side) }
   } by {
     starts_are_right(now, side)
-    leads_on(now.links, side)
+    leads_on(now.links, side)  // The onward side is one that remains.
   }
 }
 

@@ -95,6 +95,8 @@ pub fn Links.detach(edit self, side: Side) -> Bool {
   if @next[side] == opposite(side) { return false }
 
   @join(@previous[opposite(side)], @next[side])
+
+  // The gap is closed, so a walk round the fan still passes every other line.
   proof detaching_is_sound(old self, self, opposite(side))
   true
 }

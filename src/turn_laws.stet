@@ -148,10 +148,10 @@ proof fn leans(a: Point, b: Point, c: Point, d: Point, point: Point, way: Int) {
     height >= 0 and (height > 0 or (beyond == 0 and east == 0 and (west == 0 or point == d)))
   }
 
-  heights_add_up(a, b, c, d, point)
-  easting_keeps_order(a, b)
-  easting_keeps_order(c, point)
-  easting_keeps_order(point, d)
+  heights_add_up(a, b, c, d, point)  // The height is a weighted sum of the other three.
+  easting_keeps_order(a, b)          // The weight of `beyond` is positive.
+  easting_keeps_order(c, point)      // So is that of `east`.
+  easting_keeps_order(point, d)      // That of `west` is zero only at d.
 
   // This keeps the search short, which matters to an importer, who has no saved proofs.
   (ahead, behind, width) =
